@@ -6,6 +6,9 @@ pub const day = 24 * hour
 // The first time that can't be written with two digits for the hour.
 pub const clock_limit = 100 * hour
 
+// A second that's later than any trip could end, for spans of time that have no real end.
+pub const end_of_time = 1 << 60
+
 // Seconds since midnight. As in a bus timetable, 24:10 is ten past midnight on the next day.
 pub type Time = Int where 0 <= it < clock_limit
 

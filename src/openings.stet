@@ -1,0 +1,94 @@
+// What one node knows about a bridge's openings, and when a driver can cross.
+import ./times { Time, clock_limit, end_of_time }
+
+// A planned opening stops traffic from the second `start` until just before the second `end`.
+pub type Opening = planned(start: Time, end: Time) | canceled
+
+// A canceled opening is kept, since its announcement may still be on the way.
+pub type Schedule { pub readonly openings: Map<Text, Opening> = Map() }
+
+// The seconds in which traffic may cross, including both ends.
+pub data Gap { first: Int, last: Int }
+
+// An opening only ever gets longer or is canceled, so its news can be combined in any order, any
+// number of times, and needs no version number.
+fn combined(known: Opening, news: Opening) -> Opening {
+  match (known, news) {
+    (:planned(start, end), :planned(new_start, new_end)) =>
+      :planned(min(start, new_start), max(end, new_end))
+    (:canceled, _) | (_, :canceled) => :canceled
+  }
+}
+
+pub proof fn order_of_news_is_ignored(a: Opening, b: Opening, c: Opening) {
+  claim combined(a, b) == combined(b, a)
+  claim combined(combined(a, b), c) == combined(a, combined(b, c))
+  claim combined(a, a) == a
+}
+
+pub fn Schedule.new() -> Schedule { Schedule {} }
+
+pub spec fn Schedule.is_canceled(self, name: Text) -> Bool {
+  @openings.get(name) is some(:canceled)
+}
+
+// Returns whether the news changed anything.
+pub fn Schedule.learn(edit self, name: Text, news: Opening) -> Bool {
+  claim if news is :canceled { @is_canceled(name) }
+  claim every other: Text {
+    if (old self).is_canceled(other) { @is_canceled(other) }
+  }
+
+  claim every other: Text {
+    other == name or @openings.get(other) == (old @openings).get(other)
+  }
+
+  claim result or identical(self, old self)
+
+  updated = if @openings.get(name) is some(known) { combined(known, news) } else { news }
+  if @openings.get(name) == updated { return false }
+  @openings[name] = updated
+  true
+}
+
+pub spec fn Schedule.stops_traffic(self, time: Int) -> Bool {
+  any _, opening in @openings { opening is :planned(start, end) and start <= time < end }
+}
+
+// When a driver who reaches the bridge at `time` gets across, by waiting a second at a time.
+pub spec fn Schedule.crossing_time(self, time: Int) -> Int {
+  decreases clock_limit - time
+  claim result >= time and not @stops_traffic(result)
+  claim every second in time..result { @stops_traffic(second) }
+
+  if @stops_traffic(time) { @crossing_time(time + 1) } else { time }
+}
+
+// The first gap for a driver who reaches the bridge at `time`. Openings may overlap or touch.
+pub fn Schedule.next_gap(self, time: Int) -> Gap {
+  claim result.first == @crossing_time(time)
+  claim every second in result.first..result.last + 1 { not @stops_traffic(second) }
+  claim result.last >= min(result.first, end_of_time)
+
+  var first = time
+  while @end_of_opening_at(first) is some(end) {
+    invariant first >= time and every second in time..first { @stops_traffic(second) }
+
+    first = end
+  }
+
+  var last = end_of_time
+  for _, opening in @openings {
+    if opening is :planned(start, _) and start > first { last = min(last, start - 1) }
+  }
+
+  Gap { first, last }
+}
+
+fn Schedule.end_of_opening_at(self, time: Int) -> Int? {
+  for _, opening in @openings {
+    if opening is :planned(start, end) and start <= time < end { return end }
+  }
+
+  none
+}

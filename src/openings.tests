@@ -1,0 +1,54 @@
+type Boat = barge | ferry | yacht
+type Early = Int where 0 <= it < 30
+data News { boat: Boat, start: Early, length: Early, is_canceled: Bool }
+
+fn schedule_after(all_news: [News]) -> Schedule {
+  var schedule = Schedule.new()
+  for news in all_news {
+    opening: Opening = if news.is_canceled {
+      :canceled
+    } else {
+      :planned(news.start, news.start + news.length)
+    }
+
+    _ = schedule.learn(news.boat.name, opening)
+  }
+
+  schedule
+}
+
+test "a driver waits until the second that an opening ends" {
+  var schedule = Schedule.new()
+  expect schedule.learn("barge", :planned(100, 160))
+  expect schedule.next_gap(99) == Gap { first: 99, last: 99 }
+  expect schedule.next_gap(100) == Gap { first: 160, last: end_of_time }
+  expect schedule.next_gap(160).first == 160
+}
+
+test "openings that touch or overlap make one wait" {
+  var schedule = Schedule.new()
+  _ = schedule.learn("yacht", :planned(190, 220))
+  _ = schedule.learn("ferry", :planned(160, 200))
+  _ = schedule.learn("barge", :planned(100, 160))
+  _ = schedule.learn("tug", :planned(221, 230))
+  expect schedule.next_gap(120) == Gap { first: 220, last: 220 }
+}
+
+test "a late announcement doesn't undo an extension" {
+  var schedule = Schedule.new()
+  expect schedule.learn("barge", :planned(100, 300))
+  expect not schedule.learn("barge", :planned(100, 160))
+  expect schedule.next_gap(100).first == 300
+}
+
+test "a cancellation that overtakes its announcement still holds" {
+  var schedule = Schedule.new()
+  expect schedule.learn("barge", :canceled)
+  expect not schedule.learn("barge", :planned(100, 160))
+  expect schedule.next_gap(0) == Gap { first: 0, last: end_of_time }
+}
+
+test "news may come backward and twice" (all_news: List<News>) {
+  expect schedule_after(all_news.reversed() + all_news).openings
+    == schedule_after(all_news).openings
+}
