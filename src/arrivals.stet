@@ -1,0 +1,106 @@
+// A junction's table for one destination: arrival time against departure time.
+import ./times { end_of_time }
+
+// One step of a route: the road to take, and the junction at its far end.
+pub data Hop { road: Int, to: Int }
+
+// The departures from `first` to `last` all take one route. A driver who leaves at `first` arrives
+// at `earliest`. So do later ones while a bridge would hold them up, and after that the arrival
+// moves second for second with the departure.
+pub data Row { first: Int, last: Int, driving: Int, earliest: Int, route: List<Hop> }
+
+pub fn Row.arrival(self, departure: Int) -> Int { max(departure + @driving, @earliest) }
+
+// A departure that comes before a row's `first`, and after the row above, waits for that row.
+pub type Table { pub readonly rows: List<Row> = [] }
+  claim every row in @rows { is_sound(row) }
+  claim every j in 0..@rows.size {
+    every i in 0..j { comes_before(@rows[i], @rows[j]) }
+  }
+
+pub spec fn is_sound(row: Row) -> Bool {
+  0 <= row.first <= row.last
+    and row.driving >= 0
+    and row.first + row.driving <= row.earliest <= end_of_time
+    and row.last + row.driving <= end_of_time
+}
+
+// Everyone in the early row both leaves before, and arrives no later than, anyone in the late one.
+pub spec fn comes_before(early: Row, late: Row) -> Bool {
+  early.last < late.first and max(early.last + early.driving, early.earliest) <= late.earliest
+}
+
+pub fn Table.new() -> Table {
+  claim result.rows.size == 0
+
+  Table {}
+}
+
+// The destination's own table, in which a driver has arrived on leaving.
+pub fn Table.at_destination() -> Table {
+  Table { rows: [Row { first: 0, last: end_of_time, driving: 0, earliest: 0, route: [] }] }
+}
+
+pub spec fn Table.position(self, departure: Int) -> Int? {
+  @rows.find_where(row => row.last >= departure)
+}
+
+// With no route, the arrival is later than any real one.
+pub spec fn Table.arrival(self, departure: Int) -> Int {
+  at = @position(departure) else return end_of_time + 1
+  max(departure + @rows[at].driving, @rows[at].earliest)
+}
+
+pub spec fn Table.route(self, departure: Int) -> [Hop] {
+  at = @position(departure) else return []
+  @rows[at].route
+}
+
+pub proof fn leaving_later_is_never_earlier(arrivals: Table, early: Int, late: Int) {
+  require early <= late
+  claim arrivals.arrival(early) <= arrivals.arrival(late)
+}
+
+pub fn Table.row_for(self, departure: Int) -> read Row? {
+  claim (result is none) == (@position(departure) is none)
+  claim if result is some(row) { @position(departure) is some(at) and row == @rows[at] }
+
+  @rows.get(@rows.partition_point(row => row.last < departure))
+}
+
+// Adds the next departures. They join the last row if it already says the same about them, so that
+// two tables which give the same answers have the same rows.
+pub fn Table.add(edit self, take row: Row) {
+  proved require is_sound(row)
+  proved require if @rows.last() is some(above) { comes_before(above, row) }
+
+  if edit @rows.last() is some(above) and continues(above, row) {
+    above.last = row.last
+  } else {
+    @rows.push(row)
+  }
+}
+
+fn continues(above: Row, row: Row) -> Bool {
+  above.last + 1 == row.first
+    and above.driving == row.driving
+    and above.arrival(row.first) == row.earliest
+    and above.route == row.route
+}
+
+// The rows that `junction` can use. A route that comes back to it is never its best, and leaving
+// those out stops neighbors from offering each other an old route over and over after bad news.
+pub fn Table.avoiding(self, junction: Int) -> Table {
+  Table { rows: @rows.filter(row => not row.route.any(hop => hop.to == junction)) }
+}
+
+// The same table without the departures before `now`.
+pub fn Table.starting_at(self, now: Int) -> Table {
+  var rows = copy @rows[@rows.partition_point(row => row.last < now)..]
+  if edit rows.first() is some(row) and row.first < now {
+    row.earliest = row.arrival(now)
+    row.first = now
+  }
+
+  Table { rows }
+}

@@ -1,0 +1,49 @@
+const over_bridge: List<Hop> = [Hop { road: 0, to: 1 }]
+const around: List<Hop> = [Hop { road: 1, to: 2 }, Hop { road: 2, to: 1 }]
+
+// A minute over the bridge, or three around it. The bridge is open from 100 to 400.
+fn sample() -> Table {
+  var arrivals = Table.new()
+  arrivals.add(Row { first: 0, last: 99, driving: 60, earliest: 60, route: over_bridge })
+  arrivals.add(Row { first: 100, last: 279, driving: 180, earliest: 280, route: around })
+  arrivals.add(Row { first: 280, last: 999, driving: 60, earliest: 460, route: over_bridge })
+  arrivals
+}
+
+fn arrival_by(arrivals: Table, departure: Int) -> Int? {
+  arrivals.row_for(departure).map(row => row.arrival(departure))
+}
+
+test "a table gives the arrival for each departure" {
+  (departure, arrival) =
+    each((0, 60), (99, 159), (100, 280), (279, 459), (280, 460), (400, 460), (401, 461))
+  expect arrival_by(sample(), departure) == arrival
+}
+
+expect arrival_by(sample(), 1000) is none
+expect arrival_by(Table.new(), 0) is none
+expect arrival_by(Table.at_destination(), 500) == 500
+
+test "a row that says nothing new joins the one above" {
+  var arrivals = sample()
+  arrivals.add(Row { first: 1000, last: 1999, driving: 60, earliest: 1060, route: over_bridge })
+  expect arrivals.rows.map(row => row.last) == [99, 279, 1999]
+
+  arrivals.add(Row { first: 2000, last: 2999, driving: 60, earliest: 2061, route: over_bridge })
+  expect arrivals.rows.size == 4
+}
+
+test "without a row, its departures wait for the next one" {
+  arrivals = sample().avoiding(2)
+  expect arrivals.rows.size == 2
+  expect arrival_by(arrivals, 100) == 460
+}
+
+test "dropping the past leaves the future alone" {
+  now = each(0, 50, 100, 300, 450, 1000)
+  trimmed = sample().starting_at(now)
+  expect trimmed.rows.all(row => row.first >= now)
+  for departure in now..1001 {
+    expect arrival_by(trimmed, departure) == arrival_by(sample(), departure)
+  }
+}
