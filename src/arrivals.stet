@@ -73,6 +73,16 @@ pub fn Table.row_for(self, departure: Int) -> read Row? {
 pub fn Table.add(edit self, take row: Row) {
   proved require is_sound(row)
   proved require if @rows.last() is some(above) { comes_before(above, row) }
+  claim @rows.last() is some(added) and added.last == row.last
+  claim every time in row.first..row.last + 1 {
+    @arrival(time) == max(time + row.driving, row.earliest) and @route(time) == row.route
+  }
+
+  claim if (old @rows).last() is some(above) {
+    every time in 0..above.last + 1 {
+      @arrival(time) == (old self).arrival(time) and @route(time) == (old self).route(time)
+    }
+  }
 
   if edit @rows.last() is some(above) and continues(above, row) {
     above.last = row.last

@@ -1,7 +1,8 @@
 // How a junction works out its table from its neighbors' tables.
-import ./arrivals { Hop, Row, Table }
+import ./arrivals { Hop, Row, Table, is_sound, leaving_later_is_never_earlier }
 import ./city { Road }
 import ./openings { Schedule }
+import ./times { end_of_time }
 
 // A road out of a junction, with the openings that the junction has heard of on it.
 pub data Exit { number: Size, road: Road, schedule: Schedule }
@@ -10,29 +11,131 @@ pub data Exit { number: Size, road: Road, schedule: Schedule }
 // is `earliest` or the departure plus `driving`, whichever is later.
 data Offer { exit: Size, last: Int, driving: Int, earliest: Int, onward: [Hop] }
 
+pub spec fn Exit.far_end(self, departure: Int) -> Int {
+  @schedule.crossing_time(departure + @road.approach) + @road.beyond
+}
+
+pub spec fn Exit.hop(self) -> Hop { Hop { road: @number, to: @road.to } }
+
+// No exit gets a driver there before `arrival`. If there's a route at all, it's to take an exit
+// that arrives just then, and to go on as the table at its far end says.
+pub spec fn is_best(
+  exits: [Exit],
+  onward: [Table],
+  departure: Int,
+  arrival: Int,
+  route: [Hop],
+) -> Bool {
+  onward.size == exits.size
+    and (every at in 0..exits.size { arrival <= onward[at].arrival(exits[at].far_end(departure)) })
+    and (arrival > end_of_time or any at in 0..exits.size {
+      arrival == onward[at].arrival(exits[at].far_end(departure))
+        and route == [exits[at].hop()] + onward[at].route(exits[at].far_end(departure))
+    })
+}
+
+pub spec fn is_best_table(arrivals: Table, exits: [Exit], onward: [Table], now: Int) -> Bool {
+  every time in now..end_of_time + 1 {
+    is_best(exits, onward, time, arrivals.arrival(time), arrivals.route(time))
+  }
+}
+
 // The table for departures from `now` on. `onward` has the table at the far end of each exit.
 pub fn build_table(exits: [Exit], onward: [Table], now: Int) -> Table {
   require onward.size == exits.size, now >= 0
+  claim is_best_table(result, exits, onward, now)
 
   var arrivals = Table.new(), departure = now
-  while next_row(exits, onward, departure) is some(row) {
+  loop {
+    invariant now <= departure <= max(now, end_of_time + 1)
+    invariant if arrivals.rows.last() is some(above) {
+      above.last == departure - 1 and departure > now
+    } else {
+      departure == now
+    }
+
+    invariant every time in now..departure {
+      is_best(exits, onward, time, arrivals.arrival(time), arrivals.route(time))
+    }
+
+    row = next_row(exits, onward, departure) else {
+      prove every time in departure..end_of_time + 1 {
+        is_best(exits, onward, time, arrivals.arrival(time), arrivals.route(time))
+      } by {
+        later_is_no_better(exits, onward, departure, time)
+      }
+
+      return arrivals
+    }
+
+    proof later_is_no_better(exits, onward, departure - 1, departure)
+    prove is_best(exits, onward, departure, row.earliest, row.route)
+    prove if departure > now { arrivals.arrival(departure - 1) <= row.earliest }
     departure = row.last + 1
     arrivals.add(row)
   }
+}
 
-  arrivals
+proof fn later_is_no_better(exits: [Exit], onward: [Table], early: Int, late: Int) {
+  require early <= late, onward.size == exits.size
+  claim every at in 0..exits.size {
+    onward[at].arrival(exits[at].far_end(early)) <= onward[at].arrival(exits[at].far_end(late))
+  } by {
+    prove exits[at].far_end(early) <= exits[at].far_end(late)
+    leaving_later_is_never_earlier(onward[at], exits[at].far_end(early), exits[at].far_end(late))
+  }
 }
 
 // The best way to leave at `departure`, for as long as it's sure to stay the best.
 fn next_row(exits: [Exit], onward: [Table], departure: Int) -> Row? {
+  proved require onward.size == exits.size and departure >= 0
+  claim if result is some(row) { row.first == departure and is_sound(row) }
+  claim if result is some(row) {
+    every time in departure..row.last + 1 {
+      is_best(exits, onward, time, max(time + row.driving, row.earliest), row.route)
+    }
+  }
+
+  claim if result is none {
+    every at in 0..exits.size {
+      onward[at].arrival(exits[at].far_end(departure)) > end_of_time
+    }
+  }
+
   var offers = List<Offer>()
   for at in 0..exits.size {
+    invariant every offer in offers {
+      offer.exit < at and is_offer(offer, exits, onward, departure)
+    }
+
+    invariant every other in 0..at {
+      onward[other].arrival(exits[other].far_end(departure)) > end_of_time
+        or any offer in offers { offer.exit == other }
+    }
+
     if offer_by(exits, onward, at, departure) is some(offer) { offers.push(offer) }
   }
 
   best = try offers.min_by(offer => (offer.earliest, offer.driving, offer.exit))
   var last = best.last
-  for rival in offers { last = min(last, last_lead(best, rival)) }
+  for at, rival in offers {
+    invariant departure <= last <= best.last
+    invariant every passed in offers[..at] { last <= last_lead(best, passed) }
+
+    last = min(last, last_lead(best, rival))
+  }
+
+  prove every time in departure..last + 1 {
+    every at in 0..exits.size {
+      max(time + best.driving, best.earliest) <= onward[at].arrival(exits[at].far_end(time))
+    }
+  } by {
+    later_is_no_better(exits, onward, departure, time)
+    prove every rival in offers {
+      max(time + best.driving, best.earliest)
+        <= onward[rival.exit].arrival(exits[rival.exit].far_end(time))
+    }
+  }
 
   exit = exits[best.exit]
   var route: List<Hop> = [Hop { road: exit.number, to: exit.road.to }]
@@ -40,11 +143,41 @@ fn next_row(exits: [Exit], onward: [Table], departure: Int) -> Row? {
   Row { first: departure, last, driving: best.driving, earliest: best.earliest, route }
 }
 
+spec fn is_offer(offer: Offer, exits: [Exit], onward: [Table], departure: Int) -> Bool {
+  offer.exit < exits.size == onward.size
+    and departure <= offer.last
+    and offer.driving >= 1
+    and departure + offer.driving <= offer.earliest <= end_of_time
+    and offer.last + offer.driving <= end_of_time
+    and every time in departure..offer.last + 1 {
+      onward[offer.exit].arrival(exits[offer.exit].far_end(time))
+          == max(time + offer.driving, offer.earliest)
+        and onward[offer.exit].route(exits[offer.exit].far_end(time)) == offer.onward
+    }
+}
+
 fn offer_by(exits: [Exit], onward: [Table], at: Size, departure: Int) -> Offer? {
+  proved require onward.size == exits.size
+  claim if result is some(offer) {
+    offer.exit == at and is_offer(offer, exits, onward, departure)
+  }
+
+  claim if result is none {
+    onward[at].arrival(exits[at].far_end(departure)) > end_of_time
+  }
+
   road = exits[at].road
   gap = exits[at].schedule.next_gap(departure + road.approach)
   far_end = gap.first + road.beyond
   row = try onward[at].row_for(far_end)
+  prove every time in departure..gap.last - road.approach + 1 {
+    exits[at].far_end(time) == max(time + road.approach + road.beyond, far_end)
+  }
+
+  prove every time in far_end..row.last + 1 {
+    onward[at].position(time) == onward[at].position(far_end)
+  }
+
   Offer {
     exit: at,
     last: min(gap.last - road.approach, row.last - road.seconds()),
