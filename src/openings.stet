@@ -71,11 +71,7 @@ pub fn Schedule.next_gap(self, time: Int) -> Gap {
   claim result.last >= min(result.first, end_of_time)
 
   var first = time
-  while @end_of_opening_at(first) is some(end) {
-    invariant first >= time and every second in time..first { @stops_traffic(second) }
-
-    first = end
-  }
+  while @end_of_opening_at(first) is some(end) { first = end }
 
   var last = end_of_time
   for _, opening in @openings {

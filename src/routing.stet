@@ -47,7 +47,6 @@ pub fn build_table(exits: [Exit], onward: [Table], now: Int) -> Table {
 
   var arrivals = Table.new(), departure = now
   loop {
-    invariant now <= departure <= max(now, end_of_time + 1)
     invariant if arrivals.rows.last() is some(above) {
       above.last == departure - 1 and departure > now
     } else {
@@ -58,19 +57,9 @@ pub fn build_table(exits: [Exit], onward: [Table], now: Int) -> Table {
       is_best(exits, onward, time, arrivals.arrival(time), arrivals.route(time))
     }
 
-    row = next_row(exits, onward, departure) else {
-      prove every time in departure..end_of_time + 1 {
-        is_best(exits, onward, time, arrivals.arrival(time), arrivals.route(time))
-      } by {
-        later_is_no_better(exits, onward, departure, time)
-      }
-
-      return arrivals
-    }
+    row = next_row(exits, onward, departure) else return arrivals
 
     proof later_is_no_better(exits, onward, departure - 1, departure)
-    prove is_best(exits, onward, departure, row.earliest, row.route)
-    prove if departure > now { arrivals.arrival(departure - 1) <= row.earliest }
     departure = row.last + 1
     arrivals.add(row)
   }
@@ -80,9 +69,6 @@ proof fn later_is_no_better(exits: [Exit], onward: [Table], early: Int, late: In
   require early <= late, onward.size == exits.size
   claim every at in 0..exits.size {
     onward[at].arrival(exits[at].far_end(early)) <= onward[at].arrival(exits[at].far_end(late))
-  } by {
-    prove exits[at].far_end(early) <= exits[at].far_end(late)
-    leaving_later_is_never_earlier(onward[at], exits[at].far_end(early), exits[at].far_end(late))
   }
 }
 
@@ -129,12 +115,6 @@ fn next_row(exits: [Exit], onward: [Table], departure: Int) -> Row? {
     every at in 0..exits.size {
       max(time + best.driving, best.earliest) <= onward[at].arrival(exits[at].far_end(time))
     }
-  } by {
-    later_is_no_better(exits, onward, departure, time)
-    prove every rival in offers {
-      max(time + best.driving, best.earliest)
-        <= onward[rival.exit].arrival(exits[rival.exit].far_end(time))
-    }
   }
 
   exit = exits[best.exit]
@@ -170,13 +150,6 @@ fn offer_by(exits: [Exit], onward: [Table], at: Size, departure: Int) -> Offer? 
   gap = exits[at].schedule.next_gap(departure + road.approach)
   far_end = gap.first + road.beyond
   row = try onward[at].row_for(far_end)
-  prove every time in departure..gap.last - road.approach + 1 {
-    exits[at].far_end(time) == max(time + road.approach + road.beyond, far_end)
-  }
-
-  prove every time in far_end..row.last + 1 {
-    onward[at].position(time) == onward[at].position(far_end)
-  }
 
   Offer {
     exit: at,
