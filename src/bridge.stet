@@ -1,0 +1,74 @@
+// The rules that a bridge follows: it tells the junctions at its ends of each change of plan.
+import ./messages { Message, Outbox }
+import ./openings { Opening, Schedule }
+import ./times { Time }
+
+// What the bridge keeper decides about one opening.
+pub type Order = announce(start: Time, end: Time) | extend(end: Time) | cancel
+
+pub table Refusal  | message: Str {
+  name_in_use      | "this bridge already has an opening of that name"
+  starts_in_past   | "an opening can't start before it's announced"
+  ends_too_soon    | "an opening has to end after it starts"
+  unknown          | "that opening hasn't been announced yet"
+  already_canceled | "that opening has been canceled"
+  already_over     | "that opening is over"
+  not_longer       | "an extension has to end later than the opening did"
+}
+
+// What an opening becomes by an order that's given at `now`.
+pub fn decide(schedule: Schedule, name: Text, order: Order, now: Int) -> Opening {
+  match order {
+    :announce(start, end) => {
+      if schedule.openings.has(name) { fail Refusal.name_in_use }
+      if start < now { fail Refusal.starts_in_past }
+      if end <= start { fail Refusal.ends_too_soon }
+      :planned(start, end)
+    }
+    :extend(new_end) => {
+      (start, end) = unfinished(schedule, name, now)
+      if new_end <= end { fail Refusal.not_longer }
+      :planned(start, new_end)
+    }
+    :cancel => {
+      _ = unfinished(schedule, name, now)
+      :canceled
+    }
+  }
+}
+
+// The start and end of an opening that can still be changed, which it can up to its last moment.
+fn unfinished(schedule: Schedule, name: Text, now: Int) -> (Time, Time) {
+  opening = schedule.openings.get(name) else fail Refusal.unknown
+  :planned(start, end) = opening else fail Refusal.already_canceled
+  if end < now { fail Refusal.already_over }
+  (start, end)
+}
+
+pub type Bridge { pub readonly schedule: Schedule, listeners: List<Size>, outbox: Outbox }
+
+// `listeners` are the junctions that have a road out over this bridge.
+pub fn Bridge.new(number: Size, take listeners: List<Size>) -> Bridge {
+  Bridge { schedule: Schedule.new(), listeners, outbox: Outbox.new(:bridge(number)) }
+}
+
+pub fn Bridge.carry_out(edit self, name: Text, order: Order, now: Int) {
+  claim if fails { identical(self, old self) }
+  claim if succeeds and order is :cancel { @schedule.is_canceled(name) }
+  claim every other: Text {
+    if (old @schedule).is_canceled(other) { @schedule.is_canceled(other) }
+  }
+
+  opening = decide(@schedule, name, order, now)
+  _ = @schedule.learn(name, opening)
+  for junction in @listeners {
+    @outbox.post(:junction(junction), :notice(name, opening), now)
+  }
+}
+
+pub fn Bridge.receive(edit self, message: Message) { @outbox.acknowledge(message) }
+
+// The messages to send in this second.
+pub fn Bridge.tick(edit self, now: Int) -> List<Message> { @outbox.take_due(now) }
+
+pub fn Bridge.is_settled(self) -> Bool { @outbox.is_empty() }
