@@ -7,3 +7,20 @@ pub data Road { from: Size, to: Size, approach: Seconds, beyond: Seconds = 0, br
   where approach + beyond >= 1
 
 pub fn Road.seconds(self) -> Int { @approach + @beyond }
+
+pub data City {
+  junctions: List<Text>,
+  bridges: List<Text>,
+  roads: List<Road>,
+  destinations: List<Size>,  // the junctions that every table leads to
+}
+
+// The junctions at which the matching roads start, each one once.
+pub fn City.starts_of(self, matches: fn(Road) -> Bool) -> List<Size> {
+  var starts = Set<Size>()
+  for road in @roads {
+    if matches(road) { starts.add(road.from) }
+  }
+
+  starts.keys()
+}

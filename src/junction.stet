@@ -1,0 +1,109 @@
+// The rules that a junction follows. It knows only its own roads, and what it's told by their
+// bridges and by the junctions at their far ends.
+import ./arrivals { Table }
+import ./city { City }
+import ./messages { Message, Outbox }
+import ./openings { Opening, Schedule }
+import ./routing { Exit, build_table }
+
+// What a junction keeps for one destination.
+pub data Guide {
+  destination: Size,
+  arrivals: Table,
+  onward: List<Table>,  // for each exit, the usable part of the table at its far end
+  serials: List<Int>,   // for each exit, the message that its table came in
+  is_stale: Bool,       // whether there's news that `arrivals` doesn't allow for yet
+}
+
+pub type Junction {
+  pub readonly number: Size,
+  pub readonly exits: List<Exit>,
+  pub readonly guides: List<Guide>,  // in the order of City.destinations
+  feeders: List<Size>,               // the junctions that have a road to this one
+  outbox: Outbox,
+}
+
+pub fn Junction.new(number: Size, city: City) -> Junction {
+  var exits = List<Exit>()
+  for at, road in city.roads {
+    if road.from == number {
+      exits.push(Exit { number: at, road, schedule: Schedule.new() })
+    }
+  }
+
+  guides = city.destinations.map(destination => Guide {
+    destination,
+    arrivals: Table.new(),
+    onward: List.filled(exits.size, Table.new()),
+    serials: List.filled(exits.size, 0),
+    is_stale: true,
+  })
+
+  feeders = city.starts_of(road => road.to == number)
+  Junction { number, exits, guides, feeders, outbox: Outbox.new(:junction(number)) }
+}
+
+pub fn Junction.receive(edit self, message: Message) {
+  @outbox.acknowledge(message)
+  match (message.from, message.body) {
+    (:bridge(bridge), :notice(name, opening)) => @hear_notice(bridge, name, opening)
+    (:junction(neighbor), :arrivals(guide, arrivals)) =>
+      @guides[guide].hear_table(@exits, neighbor, message.serial, arrivals.avoiding(@number))
+    (_, :receipt) => {}
+    else => panic("only bridges send notices, and only junctions send tables")
+  }
+}
+
+fn Junction.hear_notice(edit self, bridge: Size, name: Text, opening: Opening) {
+  for edit exit in @exits {
+    if exit.road.bridge == bridge and exit.schedule.learn(name, opening) {
+      for edit guide in @guides { guide.is_stale = true }
+    }
+  }
+}
+
+// A table that was overtaken is ignored, since it may allow for an opening that's been canceled.
+fn Guide.hear_table(edit self, exits: [Exit], neighbor: Size, serial: Int, arrivals: Table) {
+  for at, exit in exits {
+    if exit.road.to != neighbor or serial <= @serials[at] { continue }
+    @serials[at] = serial
+    if @onward[at] != arrivals {
+      @onward[at] = arrivals
+      @is_stale = true
+    }
+  }
+}
+
+// Works in this second's news, and returns the messages to send.
+pub fn Junction.tick(edit self, now: Int) -> List<Message> {
+  require now >= 0
+
+  for at, edit guide in @guides {
+    if guide.is_stale and guide.refresh(@number, @exits, now) {
+      arrivals = Frozen.of(guide.arrivals)
+      for feeder in @feeders {
+        @outbox.post(:junction(feeder), :arrivals(at, arrivals), now)
+      }
+    }
+  }
+
+  @outbox.take_due(now)
+}
+
+// Returns whether anything changed for a driver who has yet to leave. If not, the news stops here.
+fn Guide.refresh(edit self, junction: Size, exits: [Exit], now: Int) -> Bool {
+  fresh = if @destination == junction {
+    Table.at_destination().starting_at(now)
+  } else {
+    build_table(exits, @onward, now)
+  }
+
+  @is_stale = false
+  if @arrivals.starting_at(now) == fresh { return false }
+  @arrivals = fresh
+  true
+}
+
+pub fn Junction.is_settled(self) -> Bool {
+  @outbox.is_empty() and not @guides.any(guide => guide.is_stale)
+}
