@@ -1,0 +1,140 @@
+// Reads a scenario file, which describes a city and its day. README.md has the format.
+import ./city { City, Road }
+import ./messages { Node }
+import ./times { Seconds, parse_length }
+
+pub data Scenario { city: City, signs: List<Size> }
+
+// `line` is none for something that's missing from the whole file.
+pub data Mistake { line: Int?, message: Text }
+
+// What's wrong with the line that's being read.
+data Problem { message: Text }
+
+data Line { number: Int, words: List<Str> }
+
+type Parser { scenario: Scenario, nodes: Map<Text, Node> = Map() }
+
+pub fn parse(text: Str) -> Scenario {
+  var streets = List<Line>(), others = List<Line>()
+  for index, whole in text.trim_prefix("\u{feff}").lines() {
+    line = Line { number: index + 1, words: whole.cut('#').0.words().list() }
+    match line.words {
+      [] => {}
+      ["road" | "bridge", ..] => streets.push(line)
+      else => others.push(line)
+    }
+  }
+
+  // Streets give junctions and bridges their names, so they're read first wherever they stand.
+  city = City { junctions: [], bridges: [], roads: [], destinations: [] }
+  var parser = Parser { scenario: Scenario { city, signs: [] } }
+  for line in streets + others {
+    parser.read_line(line.words) catch e { fail Mistake { line: line.number, message: e.message } }
+  }
+
+  parser.finish()
+}
+
+fn Parser.finish(take self) -> Scenario {
+  var scenario = take @scenario
+  if scenario.city.destinations.is_empty() {
+    fail Mistake { line: none, message: "there's no destination line" }
+  }
+
+  if scenario.signs.is_empty() {
+    for junction in 0..scenario.city.junctions.size { scenario.signs.push(junction) }
+  }
+
+  scenario
+}
+
+fn Parser.read_line(edit self, words: [Str]) {
+  match words {
+    ["road", from, to, length, ..] =>
+      @add_street(from, to, read_length(length), 0, none, words[4..])
+    ["road", ..] => fail expected("road FROM TO LENGTH [oneway]")
+    ["bridge", name, from, to, approach, beyond, ..] => {
+      bridge = @add_bridge(name)
+      @add_street(from, to, read_length(approach), read_length(beyond), bridge, words[6..])
+    }
+    ["bridge", ..] => fail expected("bridge NAME FROM TO LENGTH LENGTH [oneway]")
+    ["destination", name] => _ = @scenario.city.destinations.push_unique(@junction(name))
+    ["destination", ..] => fail expected("destination JUNCTION")
+    ["sign", name] => _ = @scenario.signs.push_unique(@junction(name))
+    ["sign", ..] => fail expected("sign JUNCTION")
+    else => fail expected("road, bridge, destination or sign")
+  }
+}
+
+fn Parser.add_street(
+  edit self,
+  start: Str,
+  end: Str,
+  approach: Seconds,
+  beyond: Seconds,
+  bridge: Size?,
+  rest: [Str],
+) {
+  is_one_way = match rest {
+    [] => false
+    ["oneway"] => true
+    else => fail expected("oneway or nothing after the lengths")
+  }
+
+  if start == end {
+    fail Problem { message: "a street has to join two different junctions" }
+  }
+
+  if approach + beyond == 0 {
+    fail Problem { message: "a street has to take at least a second" }
+  }
+
+  from = @add_junction(start)
+  to = @add_junction(end)
+  edit roads = @scenario.city.roads
+  roads.push(Road { from, to, approach, beyond, bridge })
+  if not is_one_way {
+    roads.push(Road { from: to, to: from, approach: beyond, beyond: approach, bridge })
+  }
+}
+
+fn Parser.add_junction(edit self, name: Str) -> Size {
+  if @nodes.get(name) is some(:junction(known)) { return known }
+  number = @scenario.city.junctions.size
+  @add_name(name, :junction(number))
+  @scenario.city.junctions.push(name)
+  number
+}
+
+fn Parser.add_bridge(edit self, name: Str) -> Size {
+  number = @scenario.city.bridges.size
+  @add_name(name, :bridge(number))
+  @scenario.city.bridges.push(name)
+  number
+}
+
+fn Parser.add_name(edit self, name: Str, node: Node) {
+  if @nodes.has(name) {
+    fail Problem { message: "the name {name} is already in use" }
+  }
+
+  if name.chars.any(c => c.is_unsafe_to_print()) {
+    fail Problem { message: "a name can't have a control character in it" }
+  }
+
+  @nodes[name] = node
+}
+
+fn Parser.junction(self, name: Str) -> Size {
+  some(:junction(number)) = @nodes.get(name)
+    else fail Problem { message: "there's no junction named {name}" }
+
+  number
+}
+
+fn read_length(word: Str) -> Seconds {
+  parse_length(word) else fail expected("a length of up to 24h, such as 1m30s, and not {word}")
+}
+
+fn expected(what: Str) -> Problem { Problem { message: "expected {what}" } }

@@ -1,0 +1,46 @@
+const streets = """
+  bridge Lock Market Quay 20s 40s  # the short way
+  road Market Quay 3m oneway
+  destination Quay
+
+  """
+
+// What's said about this line, if it comes after the three above.
+fn complaint(line: Str) -> Text {
+  _ = parse(streets + line) catch e { return "{e.line else 0}: {e.message}" }
+  "accepted"
+}
+
+test "a street goes both ways unless it's one-way" {
+  city = parse(streets).city
+  expect city.junctions == ["Market", "Quay"] and city.bridges == ["Lock"]
+  expect city.destinations == [1]
+  expect city.roads == [
+    Road { from: 0, to: 1, approach: 20, beyond: 40, bridge: 0 },
+    Road { from: 1, to: 0, approach: 40, beyond: 20, bridge: 0 },
+    Road { from: 0, to: 1, approach: 180 },
+  ]
+}
+
+test "every junction has a sign unless some are chosen" {
+  expect parse(streets).signs == [0, 1]
+  expect parse("sign Quay\nsign Quay\n" + streets).signs == [1]
+}
+
+expect parse("\u{feff}road A B 1s\r\ndestination B\r\n").city.junctions == ["A", "B"]
+expect parse("road A B 1s") fails Mistake { line: none, .. }
+
+test complaint {
+  "road A B"               => "4: expected road FROM TO LENGTH [oneway]"
+  "road A B 5"             => "4: expected a length of up to 24h, such as 1m30s, and not 5"
+  "road A B 5s twoway"     => "4: expected oneway or nothing after the lengths"
+  "road A B 0s"            => "4: a street has to take at least a second"
+  "road A A 5s"            => "4: a street has to join two different junctions"
+  "road A Lock 5s"         => "4: the name Lock is already in use"
+  "road A B\u{1b} 5s"      => "4: a name can't have a control character in it"
+  "bridge Lock A B 1s 1s"  => "4: the name Lock is already in use"
+  "bridge Swing A B 1s"    => "4: expected bridge NAME FROM TO LENGTH LENGTH [oneway]"
+  "bridge Swing A B 0s 1s" => "accepted"
+  "destination Lock"       => "4: there's no junction named Lock"
+  "sign Market Quay"       => "4: expected sign JUNCTION"
+}
