@@ -1,9 +1,14 @@
 // Reads a scenario file, which describes a city and its day. README.md has the format.
+import ./bridge { Order, decide }
 import ./city { City, Road }
 import ./messages { Node }
-import ./times { Seconds, parse_length }
+import ./openings { Schedule }
+import ./times { Seconds, Time, parse_length, parse_time }
 
-pub data Scenario { city: City, signs: List<Size> }
+pub data Event { time: Time, bridge: Size, opening: Text, order: Order }
+
+// The events are in order of time, and their bridges accept them all.
+pub data Scenario { city: City, signs: List<Size> = [], events: List<Event> = [] }
 
 // `line` is none for something that's missing from the whole file.
 pub data Mistake { line: Int?, message: Text }
@@ -13,7 +18,9 @@ data Problem { message: Text }
 
 data Line { number: Int, words: List<Str> }
 
-type Parser { scenario: Scenario, nodes: Map<Text, Node> = Map() }
+data EventLine { number: Int, event: Event }
+
+type Parser { scenario: Scenario, nodes: Map<Text, Node> = Map(), events: List<EventLine> = [] }
 
 pub fn parse(text: Str) -> Scenario {
   var streets = List<Line>(), others = List<Line>()
@@ -28,9 +35,9 @@ pub fn parse(text: Str) -> Scenario {
 
   // Streets give junctions and bridges their names, so they're read first wherever they stand.
   city = City { junctions: [], bridges: [], roads: [], destinations: [] }
-  var parser = Parser { scenario: Scenario { city, signs: [] } }
+  var parser = Parser { scenario: Scenario { city } }
   for line in streets + others {
-    parser.read_line(line.words) catch e { fail Mistake { line: line.number, message: e.message } }
+    parser.read_line(line) catch e { fail Mistake { line: line.number, message: e.message } }
   }
 
   parser.finish()
@@ -46,10 +53,29 @@ fn Parser.finish(take self) -> Scenario {
     for junction in 0..scenario.city.junctions.size { scenario.signs.push(junction) }
   }
 
+  scenario.events = in_order(@events, scenario.city.bridges.size)
   scenario
 }
 
-fn Parser.read_line(edit self, words: [Str]) {
+// Sorts the events, and tries them out so that the simulation won't meet one that's refused.
+fn in_order(lines: [EventLine], bridge_count: Size) -> List<Event> {
+  sorted = lines.sorted_by(line => line.event.time)
+  var schedules = List.filled(bridge_count, Schedule.new())
+  for line in sorted {
+    event = line.event
+    edit schedule = schedules[event.bridge]
+    opening = decide(schedule, event.opening, event.order, event.time) catch refusal {
+      fail Mistake { line: line.number, message: refusal.message }
+    }
+
+    _ = schedule.learn(event.opening, opening)
+  }
+
+  sorted.map(line => line.event)
+}
+
+fn Parser.read_line(edit self, line: Line) {
+  words = line.words
   match words {
     ["road", from, to, length, ..] =>
       @add_street(from, to, read_length(length), 0, none, words[4..])
@@ -63,8 +89,29 @@ fn Parser.read_line(edit self, words: [Str]) {
     ["destination", ..] => fail expected("destination JUNCTION")
     ["sign", name] => _ = @scenario.signs.push_unique(@junction(name))
     ["sign", ..] => fail expected("sign JUNCTION")
-    else => fail expected("road, bridge, destination or sign")
+    [time, ..] if time[0].is_digit() => @events.push(EventLine {
+      number: line.number,
+      event: @read_event(read_time(time), words[1..]),
+    })
+    else => fail expected("road, bridge, destination, sign or a time")
   }
+}
+
+fn Parser.read_event(self, time: Time, words: [Str]) -> Event {
+  order: Order = match words {
+    ["announce", _, _, start, end] => :announce(read_time(start), read_time(end))
+    ["announce", ..] => fail expected("TIME announce BRIDGE OPENING START END")
+    ["extend", _, _, end] => :extend(read_time(end))
+    ["extend", ..] => fail expected("TIME extend BRIDGE OPENING END")
+    ["cancel", _, _] => :cancel
+    ["cancel", ..] => fail expected("TIME cancel BRIDGE OPENING")
+    else => fail expected("announce, extend or cancel after the time")
+  }
+
+  some(:bridge(bridge)) = @nodes.get(words[1])
+    else fail Problem { message: "there's no bridge named {words[1]}" }
+
+  Event { time, bridge, opening: words[2], order }
 }
 
 fn Parser.add_street(
@@ -135,6 +182,10 @@ fn Parser.junction(self, name: Str) -> Size {
 
 fn read_length(word: Str) -> Seconds {
   parse_length(word) else fail expected("a length of up to 24h, such as 1m30s, and not {word}")
+}
+
+fn read_time(word: Str) -> Time {
+  parse_time(word) else fail expected("a time such as 08:05 or 08:05:30, and not {word}")
 }
 
 fn expected(what: Str) -> Problem { Problem { message: "expected {what}" } }

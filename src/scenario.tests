@@ -44,3 +44,27 @@ test complaint {
   "destination Lock"       => "4: there's no junction named Lock"
   "sign Market Quay"       => "4: expected sign JUNCTION"
 }
+
+test "events are sorted by time, and keep their order within a second" {
+  day = """
+    08:05 cancel Lock barge
+    07:30 announce Lock barge 08:00 08:10
+    07:30 extend Lock barge 08:10:30
+    """
+  expect parse(streets + day).events == [
+    Event { time: 27_000, bridge: 0, opening: "barge", order: :announce(28_800, 29_400) },
+    Event { time: 27_000, bridge: 0, opening: "barge", order: :extend(29_430) },
+    Event { time: 29_100, bridge: 0, opening: "barge", order: :cancel },
+  ]
+}
+
+test complaint {
+  "tunnel A B 5s"               => "4: expected road, bridge, destination, sign or a time"
+  "8 cancel Lock barge"         => "4: expected a time such as 08:05 or 08:05:30, and not 8"
+  "8:00"                        => "4: expected announce, extend or cancel after the time"
+  "8:00 announce Lock tug 9:00" => "4: expected TIME announce BRIDGE OPENING START END"
+  "8:00 extend Lock tug"        => "4: expected TIME extend BRIDGE OPENING END"
+  "8:00 cancel Lock"            => "4: expected TIME cancel BRIDGE OPENING"
+  "8:00 cancel Quay tug"        => "4: there's no bridge named Quay"
+  "8:00 cancel Lock tug"        => "4: that opening hasn't been announced yet"
+}
