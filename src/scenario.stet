@@ -2,13 +2,19 @@
 import ./bridge { Order, decide }
 import ./city { City, Road }
 import ./messages { Node }
+import ./network { Outage }
 import ./openings { Schedule }
 import ./times { Seconds, Time, parse_length, parse_time }
 
 pub data Event { time: Time, bridge: Size, opening: Text, order: Order }
 
 // The events are in order of time, and their bridges accept them all.
-pub data Scenario { city: City, signs: List<Size> = [], events: List<Event> = [] }
+pub data Scenario {
+  city: City,
+  signs: List<Size> = [],
+  events: List<Event> = [],
+  outages: List<Outage> = [],
+}
 
 // `line` is none for something that's missing from the whole file.
 pub data Mistake { line: Int?, message: Text }
@@ -89,11 +95,13 @@ fn Parser.read_line(edit self, line: Line) {
     ["destination", ..] => fail expected("destination JUNCTION")
     ["sign", name] => _ = @scenario.signs.push_unique(@junction(name))
     ["sign", ..] => fail expected("sign JUNCTION")
+    ["outage", name, start, end] => @add_outage(name, read_time(start), read_time(end))
+    ["outage", ..] => fail expected("outage NAME START END")
     [time, ..] if time[0].is_digit() => @events.push(EventLine {
       number: line.number,
       event: @read_event(read_time(time), words[1..]),
     })
-    else => fail expected("road, bridge, destination, sign or a time")
+    else => fail expected("road, bridge, destination, sign, outage or a time")
   }
 }
 
@@ -112,6 +120,16 @@ fn Parser.read_event(self, time: Time, words: [Str]) -> Event {
     else fail Problem { message: "there's no bridge named {words[1]}" }
 
   Event { time, bridge, opening: words[2], order }
+}
+
+fn Parser.add_outage(edit self, name: Str, start: Time, end: Time) {
+  node = @nodes.get(name)
+    else fail Problem { message: "there's no junction or bridge named {name}" }
+  if end <= start {
+    fail Problem { message: "an outage has to end after it starts" }
+  }
+
+  @scenario.outages.push(Outage { node, start, end })
 }
 
 fn Parser.add_street(

@@ -59,7 +59,7 @@ test "events are sorted by time, and keep their order within a second" {
 }
 
 test complaint {
-  "tunnel A B 5s"               => "4: expected road, bridge, destination, sign or a time"
+  "tunnel A B 5s"               => "4: expected road, bridge, destination, sign, outage or a time"
   "8 cancel Lock barge"         => "4: expected a time such as 08:05 or 08:05:30, and not 8"
   "8:00"                        => "4: expected announce, extend or cancel after the time"
   "8:00 announce Lock tug 9:00" => "4: expected TIME announce BRIDGE OPENING START END"
@@ -67,4 +67,14 @@ test complaint {
   "8:00 cancel Lock"            => "4: expected TIME cancel BRIDGE OPENING"
   "8:00 cancel Quay tug"        => "4: there's no bridge named Quay"
   "8:00 cancel Lock tug"        => "4: that opening hasn't been announced yet"
+}
+
+test "a junction or a bridge can have an outage" {
+  expect parse(streets + "outage Lock 0:01 0:02\noutage Quay 0:00 0:01").outages == [
+    Outage { node: :bridge(0), start: 60, end: 120 },
+    Outage { node: :junction(1), start: 0, end: 60 },
+  ]
+  expect complaint("outage Lock 0:01") == "4: expected outage NAME START END"
+  expect complaint("outage Pier 0:01 0:02") == "4: there's no junction or bridge named Pier"
+  expect complaint("outage Lock 0:01 0:01") == "4: an outage has to end after it starts"
 }

@@ -1,0 +1,59 @@
+// A simulated network that loses, repeats, delays and so reorders messages.
+import random
+import ./messages { Message, Node }
+import ./times { Seconds, Time }
+
+pub type Percent = Int where 0 <= it <= 100
+pub type Delay = Seconds where it >= 1
+
+// The same seed gives the same faults.
+pub data Faults { loss: Percent, duplicates: Percent, max_delay: Delay, seed: Int }
+
+// The node can neither send nor receive from `start` until just before `end`.
+pub data Outage { node: Node, start: Time, end: Time }
+
+// `lost` counts copies too, and whatever an outage swallowed.
+pub data Traffic { sent: Int = 0, duplicated: Int = 0, lost: Int = 0 }
+
+pub type Network {
+  pub readonly traffic: Traffic = Traffic {},
+  faults: Faults,
+  outages: List<Outage>,
+  rng: random.Rng,
+  in_flight: Map<Int, List<Message>> = Map(),  // by the second of arrival
+}
+
+pub fn Network.new(faults: Faults, take outages: List<Outage>) -> Network {
+  Network { faults, outages, rng: random.new(faults.seed) }
+}
+
+pub fn Network.send(edit self, message: Message, now: Int) {
+  @traffic.sent += 1
+  @send_copy(message, now)
+  if @happens(@faults.duplicates) {
+    @traffic.duplicated += 1
+    @send_copy(message, now)
+  }
+}
+
+fn Network.send_copy(edit self, message: Message, now: Int) {
+  arrival = now + @rng.between(1, @faults.max_delay)
+  if @happens(@faults.loss) or @is_down(message.from, now) or @is_down(message.to, arrival) {
+    @traffic.lost += 1
+  } else {
+    @in_flight.get_or_insert(arrival, []).push(message)
+  }
+}
+
+fn Network.happens(edit self, chance: Percent) -> Bool { @rng.below(100) < chance }
+
+fn Network.is_down(self, node: Node, time: Int) -> Bool {
+  @outages.any(outage => outage.node == node and outage.start <= time < outage.end)
+}
+
+// The messages that arrive in this second, in any order.
+pub fn Network.deliver(edit self, now: Int) -> List<Message> {
+  var messages = @in_flight.swap_remove(now) else return []
+  @rng.shuffle(edit messages)
+  messages
+}
