@@ -1,7 +1,10 @@
 import random
 import ./arrivals { Row }
+import ./bridge { Order }
 import ./city { City }
-import ./model { Model, quiet_time, random_faults, random_scenario }
+import ./model { Model, quiet_time, random_city, random_faults, random_scenario }
+import ./scenario { parse }
+import ./times { Time }
 
 // Even at 60% loss, no random day comes near this.
 const patience = 5000
@@ -75,4 +78,103 @@ test "while news spreads, every route is a real one that passes no junction twic
       }
     }
   }
+}
+
+// The roads that each junction advises for each destination, for a departure at each of these
+// times.
+fn Simulation.directions(self, departures: [Int]) -> List<(Int, List<Int>?)> {
+  var all = List<(Int, List<Int>?)>()
+  for junction in @junctions {
+    for guide in junction.guides {
+      for departure in departures {
+        roads = guide.arrivals.row_for(departure).map(row => row.route.map(hop => hop.road))
+        all.push((departure, roads))
+      }
+    }
+  }
+
+  all
+}
+
+// This second comes after every random day has settled.
+const later = 2000
+
+fn order_at(time: Time, order: Order) -> Event { Event { time, bridge: 0, opening: "late", order } }
+
+test "news of an opening never changes the directions of a driver it wouldn't delay" (seed: u32) {
+  var rng = random.new(seed)
+  var scenario = random_scenario(edit rng)
+
+  // Some other openings are still to come when the news breaks.
+  for boat in 0..rng.below(4) {
+    start = later + 100 + rng.below(40)
+    order: Order = :announce(start, start + rng.between(1, 15))
+    bridge = rng.below(scenario.city.bridges.size)
+    scenario.events.push(Event { time: quiet_time, bridge, opening: "other{boat}", order })
+  }
+
+  start = later + 100 + rng.below(30)
+  scenario.events.push(order_at(later, :announce(start, start + rng.between(1, 25))))
+  before = Model.new(scenario, later - 1)
+  after = Model.new(scenario, later)
+
+  var simulation = Simulation.new(scenario, random_faults(edit rng))
+  simulation.run_through(later - 1)
+  expect simulation.is_settled()
+  departures = List.filled_by(70, second => later + 80 + second)
+  old_directions = simulation.directions(departures)
+  for now in later..later + 80 by 4 {
+    simulation.run_through(now)
+    for at, (departure, new_roads) in simulation.directions(departures) {
+      if old_directions[at].1 is some(roads)
+          and after.drive(roads, departure) == before.drive(roads, departure) {
+        expect new_roads == roads
+      }
+    }
+  }
+}
+
+test "a canceled opening leaves no trace, however late its announcement comes" (seed: u32) {
+  var rng = random.new(seed)
+  events = [order_at(10, :announce(3000, 3100)), order_at(20, :extend(3200)), order_at(30, :cancel)]
+  scenario = Scenario { city: random_city(edit rng), events }
+  var simulation =
+    Simulation.new(scenario, Faults { loss: 20, duplicates: 50, max_delay: 90, seed })
+  simulation.warm_up()
+  usual = simulation.directions([2990, 3050, 3150])
+
+  var informed = Set<Int>()
+  for now in 0..later {
+    simulation.run_through(now)
+    for junction in simulation.junctions {
+      for exit in junction.exits {
+        is_canceled = exit.schedule.openings.get("late") is some(:canceled)
+        expect is_canceled or not informed.has(exit.number)
+        if is_canceled { informed.add(exit.number) }
+      }
+    }
+  }
+
+  expect simulation.is_settled() and not informed.is_empty()
+  expect simulation.directions([2990, 3050, 3150]) == usual
+  expect_exact(simulation, scenario, 2990)
+}
+
+// Neighbors that believed each other's old routes would take a message for every second of the
+// wait.
+test "a long closure with no way around settles in a few messages" {
+  scenario = parse("""
+    road A B 1s
+    road B C 1s
+    road C A 1s
+    bridge Lock A Island 1s 0s
+    destination Island
+    00:00:10 announce Lock repair 00:01 20:00
+    """)
+  var simulation =
+    Simulation.new(scenario, Faults { loss: 0, duplicates: 0, max_delay: 1, seed: 1 })
+  simulation.warm_up()
+  simulation.run_through(20)
+  expect simulation.is_settled()
+  expect simulation.row(1, 0, 100).map(row => row.arrival(100)) == 72_000
 }
