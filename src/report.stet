@@ -1,0 +1,111 @@
+// Prints a survey: the bridges' news, each sign's day, and the totals.
+import unicode
+import ./arrivals { Hop }
+import ./city { City }
+import ./referee { Finding, Grade }
+import ./scenario { Event, Scenario }
+import ./survey { Period, SignLog, Survey }
+import ./times { format_length, format_time }
+
+pub fn format_report(scenario: Scenario, survey: Survey) -> Text {
+  var sections = List<Text>()
+  if not scenario.events.is_empty() { sections.push(news_section(scenario, survey)) }
+  for log in survey.logs { sections.push(sign_section(scenario.city, log)) }
+  sections.push(totals_section(survey))
+  sections.join("\n")
+}
+
+fn news_section(scenario: Scenario, survey: Survey) -> Text {
+  var rows: List<List<Text>> = [["time", "bridge", "news", "settled after"]]
+  for at, event in scenario.events {
+    settled = if survey.settled_at.get(at) is some(time) {
+      format_length(time - event.time)
+    } else {
+      "not by the end"
+    }
+
+    rows.push([
+      format_time(event.time),
+      scenario.city.bridges[event.bridge],
+      describe_news(event),
+      settled,
+    ])
+  }
+
+  "Announcements\n" + unicode.format_table(rows, [])
+}
+
+fn describe_news(event: Event) -> Text {
+  match event.order {
+    :announce(start, end) => "{event.opening} from {format_time(start)} to {format_time(end)}"
+    :extend(end) => "{event.opening} extended to {format_time(end)}"
+    :cancel => "{event.opening} canceled"
+  }
+}
+
+fn sign_section(city: City, log: SignLog) -> Text {
+  var rows: List<List<Text>> = [["from", "to", "advice", "trip", "route", "with full knowledge"]]
+  for period in log.periods {
+    times: List<Text> = [format_time(period.first), format_time(period.last)]
+    rows.push(times + advice_cells(city, period) + [describe_finding(city, period.finding)])
+  }
+
+  title = "Sign at {city.junctions[log.journey.from]}, for {city.junctions[log.journey.to]}\n"
+  title + unicode.format_table(rows, [])
+}
+
+fn advice_cells(city: City, period: Period) -> List<Text> {
+  advice = period.advice else return ["no route", "-", "-"]
+  trip = if period.fixed_arrival() is some(arrival) {
+    "arrive {format_time(arrival)}"
+  } else {
+    "takes {format_length(advice.driving)}"
+  }
+
+  [advice.verdict.name, trip, describe_route(city, advice.route)]
+}
+
+// The bridges, in brackets, and the junctions that a driver passes after the sign.
+fn describe_route(city: City, route: [Hop]) -> Text {
+  var words = List<Text>()
+  for hop in route {
+    if city.roads[hop.road].bridge is some(bridge) { words.push("[{city.bridges[bridge]}]") }
+    words.push(city.junctions[hop.to])
+  }
+
+  words.join(" ")
+}
+
+fn describe_finding(city: City, finding: Finding) -> Text {
+  error = format_length(finding.seconds)
+  match finding.grade {
+    :exact => "same"
+    :too_hopeful => "same route, but arrives up to {error} later"
+    :too_gloomy => "same route, but arrives up to {error} sooner"
+    :slower => "up to {error} faster by {describe_route(city, finding.better)}"
+    :unaware => "there's a route by {describe_route(city, finding.better)}"
+  }
+}
+
+table label(grade: Grade) -> Str {
+  :exact       => "best route, exact time"
+  :too_hopeful => "best route, time too early"
+  :too_gloomy  => "best route, time too late"
+  :slower      => "slower route"
+  :unaware     => "missed a route"
+}
+
+fn totals_section(survey: Survey) -> Text {
+  var rows: List<List<Text>> = [["readings", "news settled", "news spreading", "worst error"]]
+  for grade in Grade.all {
+    tally = survey.tallies[Int(grade)]
+    worst = if tally.worst == 0 { "-" } else { format_length(tally.worst) }
+    rows.push([label(grade), tally.settled.with_commas(), tally.spreading.with_commas(), worst])
+  }
+
+  traffic = survey.traffic
+  "Totals\n"
+    + unicode.format_table(rows, [:left, :right, :right, :right])
+    + "Messages: {traffic.sent.with_commas()} sent, {traffic.duplicated.with_commas()} duplicated, "
+    + "{traffic.lost.with_commas()} lost\n"
+}
