@@ -14,7 +14,7 @@ test "the search agrees with trying every route" (seed: u32) {
   model = Model.new(scenario, now)
   for from in 0..scenario.city.junctions.size {
     for departure in now..quiet_time by 3 {
-      found = referee.best_trip(simulation.bridges, from, 0, departure)
+      found = referee.best_trip(simulation.bridges, Journey { from, guide: 0 }, departure)
       expect found.map(trip => trip.arrival) == model.earliest(from, 0, departure)
       if found is some(trip) {
         expect model.drive(trip.route.map(hop => hop.road), departure) == trip.arrival
@@ -26,13 +26,14 @@ test "the search agrees with trying every route" (seed: u32) {
 const over_bridge: List<Hop> = [Hop { road: 0, to: 1 }]
 const around: List<Hop> = [Hop { road: 1, to: 1 }]
 
-// A minute over the bridge, or three around it. The bridge is open from 100 to 400.
+// A minute over the bridge, or three around it. The bridge is open from 100 to 400. A driver from
+// either junction is bound for the other.
 fn finding(from: Size, now: Int, advice: Advice?) -> Finding {
-  city = parse("bridge Lock A B 0s 1m oneway\nroad A B 3m oneway\ndestination B").city
+  city =
+    parse("bridge Lock A B 0s 1m oneway\nroad A B 3m oneway\ndestination B\ndestination A").city
   var bridge = Bridge.new(0, [])
   bridge.carry_out("barge", :announce(100, 400), 0)
-  referee = Referee.new(city)
-  referee.judge([bridge], referee.journey([bridge], from, 1 - from), now, advice)
+  Referee.new(city).judge([bridge], Journey { from, guide: from }, now, advice)
 }
 
 fn promise(route: [Hop], arrival: Int) -> Advice {

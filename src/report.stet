@@ -50,7 +50,8 @@ fn sign_section(city: City, log: SignLog) -> Text {
     rows.push(times + advice_cells(city, period) + [describe_finding(city, period.finding)])
   }
 
-  title = "Sign at {city.junctions[log.journey.from]}, for {city.junctions[log.journey.to]}\n"
+  destination = city.destinations[log.journey.guide]
+  title = "Sign at {city.junctions[log.journey.from]}, for {city.junctions[destination]}\n"
   title + unicode.format_table(rows, [])
 }
 

@@ -12,8 +12,8 @@ pub data Window { start: Time, end: Time, step: Int } where step >= 1
 // The readings from `first` to `last` all say the same. `finding` has the largest error among them.
 pub data Period { first: Int, last: Int, advice: Advice?, finding: Finding }
 
-// One sign's advice for one destination, which has the position `guide` in City.destinations.
-pub data SignLog { journey: Journey, guide: Size, periods: List<Period> = [] }
+// One sign's advice for one destination.
+pub data SignLog { journey: Journey, periods: List<Period> = [] }
 
 // How many readings had one grade, and the largest error among them.
 pub data Tally { settled: Int = 0, spreading: Int = 0, worst: Int = 0 }
@@ -33,11 +33,9 @@ pub fn run(scenario: Scenario, faults: Faults, window: Window) -> Survey {
   var survey = Survey { logs: [], tallies: List.filled(Grade.all.size, Tally {}) }
   for sign in scenario.signs {
     for guide, destination in scenario.city.destinations {
-      if sign == destination { continue }
-      survey.logs.push(SignLog {
-        journey: referee.journey(simulation.bridges, sign, destination),
-        guide,
-      })
+      if sign != destination {
+        survey.logs.push(SignLog { journey: Journey { from: sign, guide } })
+      }
     }
   }
 
@@ -67,7 +65,7 @@ fn Survey.read_signs(
   is_settled: Bool,
 ) {
   for edit log in @logs {
-    advice = advise(simulation.junctions[log.journey.from].guides[log.guide].arrivals, now)
+    advice = advise(simulation.junctions[log.journey.from].guides[log.journey.guide].arrivals, now)
     finding = referee.judge(simulation.bridges, log.journey, now, advice)
 
     edit tally = @tallies[Int(finding.grade)]
