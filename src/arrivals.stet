@@ -38,6 +38,8 @@ pub fn Table.new() -> Table {
 
 // The destination's own table, in which a driver has arrived on leaving.
 pub fn Table.at_destination() -> Table {
+  claim result.has_arrived(0)
+
   Table { rows: [Row { first: 0, last: end_of_time, driving: 0, earliest: 0, route: [] }] }
 }
 
@@ -54,6 +56,10 @@ pub spec fn Table.arrival(self, departure: Int) -> Int {
 pub spec fn Table.route(self, departure: Int) -> [Hop] {
   at = @position(departure) else return []
   @rows[at].route
+}
+
+pub spec fn Table.has_arrived(self, now: Int) -> Bool {
+  every time in now..end_of_time + 1 { @arrival(time) == time and @route(time).size == 0 }
 }
 
 pub proof fn leaving_later_is_never_earlier(arrivals: Table, early: Int, late: Int) {
@@ -106,6 +112,10 @@ pub fn Table.avoiding(self, junction: Int) -> Table {
 
 // The same table without the departures before `now`.
 pub fn Table.starting_at(self, now: Int) -> Table {
+  claim every time in now..end_of_time + 1 {
+    result.arrival(time) == @arrival(time) and result.route(time) == @route(time)
+  }
+
   var rows = copy @rows[@rows.partition_point(row => row.last < now)..]
   if edit rows.first() is some(row) and row.first < now {
     row.earliest = row.arrival(now)

@@ -4,7 +4,7 @@ import ./arrivals { Table }
 import ./city { City }
 import ./messages { Message, Outbox }
 import ./openings { Opening, Schedule }
-import ./routing { Exit, build_table }
+import ./routing { Exit, build_table, is_best_table }
 
 // What a junction keeps for one destination.
 pub data Guide {
@@ -13,6 +13,16 @@ pub data Guide {
   onward: List<Table>,  // for each exit, the usable part of the table at its far end
   serials: List<Int>,   // for each exit, the message that its table came in
   is_stale: Bool,       // whether there's news that `arrivals` doesn't allow for yet
+  refreshed_at: Int = 0,
+}
+
+// The table is the best that can be made of what the junction has heard.
+pub spec fn Guide.is_current(self, junction: Size, exits: [Exit]) -> Bool {
+  if @destination == junction {
+    @arrivals.has_arrived(@refreshed_at)
+  } else {
+    is_best_table(@arrivals, exits, @onward, @refreshed_at)
+  }
 }
 
 pub type Junction {
@@ -21,6 +31,16 @@ pub type Junction {
   pub readonly guides: List<Guide>,  // in the order of City.destinations
   feeders: List<Size>,               // the junctions that have a road to this one
   outbox: Outbox,
+}
+  claim every guide in @guides { guide.is_stale or guide.is_current(@number, @exits) }
+
+// Every opening that was known to be canceled still is.
+pub spec fn keeps_cancellations(before: [Exit], after: [Exit]) -> Bool {
+  after.size == before.size and every at in 0..before.size {
+    every name: Text {
+      if before[at].schedule.is_canceled(name) { after[at].schedule.is_canceled(name) }
+    }
+  }
 }
 
 pub fn Junction.new(number: Size, city: City) -> Junction {
@@ -44,6 +64,13 @@ pub fn Junction.new(number: Size, city: City) -> Junction {
 }
 
 pub fn Junction.receive(edit self, message: Message) {
+  claim keeps_cancellations(old @exits, @exits)
+  claim if message.from is :bridge(bridge) and message.body is :notice(name, :canceled) {
+    every exit in @exits {
+      if exit.road.bridge == bridge { exit.schedule.is_canceled(name) }
+    }
+  }
+
   @outbox.acknowledge(message)
   match (message.from, message.body) {
     (:bridge(bridge), :notice(name, opening)) => @hear_notice(bridge, name, opening)
@@ -55,6 +82,13 @@ pub fn Junction.receive(edit self, message: Message) {
 }
 
 fn Junction.hear_notice(edit self, bridge: Size, name: Text, opening: Opening) {
+  claim keeps_cancellations(old @exits, @exits)
+  claim if opening is :canceled {
+    every exit in @exits {
+      if exit.road.bridge == bridge { exit.schedule.is_canceled(name) }
+    }
+  }
+
   for edit exit in @exits {
     if exit.road.bridge == bridge and exit.schedule.learn(name, opening) {
       for edit guide in @guides { guide.is_stale = true }
@@ -64,6 +98,13 @@ fn Junction.hear_notice(edit self, bridge: Size, name: Text, opening: Opening) {
 
 // A table that was overtaken is ignored, since it may allow for an opening that's been canceled.
 fn Guide.hear_table(edit self, exits: [Exit], neighbor: Size, serial: Int, arrivals: Table) {
+  claim @is_stale or identical(self, Guide { ..old self, serials: @serials })
+  claim every at, seen in old @serials {
+    if serial <= seen {
+      @serials.get(at) == seen and @onward.get(at) == (old @onward).get(at)
+    }
+  }
+
   for at, exit in exits {
     if exit.road.to != neighbor or serial <= @serials[at] { continue }
     @serials[at] = serial
@@ -77,6 +118,8 @@ fn Guide.hear_table(edit self, exits: [Exit], neighbor: Size, serial: Int, arriv
 // Works in this second's news, and returns the messages to send.
 pub fn Junction.tick(edit self, now: Int) -> List<Message> {
   require now >= 0
+  claim identical(@exits, old @exits)
+  claim every guide in @guides { not guide.is_stale }
 
   for at, edit guide in @guides {
     if guide.is_stale and guide.refresh(@number, @exits, now) {
@@ -92,6 +135,9 @@ pub fn Junction.tick(edit self, now: Int) -> List<Message> {
 
 // Returns whether anything changed for a driver who has yet to leave. If not, the news stops here.
 fn Guide.refresh(edit self, junction: Size, exits: [Exit], now: Int) -> Bool {
+  require now >= 0
+  claim not @is_stale and @is_current(junction, exits)
+
   fresh = if @destination == junction {
     Table.at_destination().starting_at(now)
   } else {
@@ -99,6 +145,7 @@ fn Guide.refresh(edit self, junction: Size, exits: [Exit], now: Int) -> Bool {
   }
 
   @is_stale = false
+  @refreshed_at = now
   if @arrivals.starting_at(now) == fresh { return false }
   @arrivals = fresh
   true
