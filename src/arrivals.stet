@@ -104,9 +104,17 @@ fn continues(above: Row, row: Row) -> Bool {
     and above.route == row.route
 }
 
+pub spec fn passes(route: [Hop], junction: Int) -> Bool { route.any(hop => hop.to == junction) }
+
+pub spec fn Table.is_usable_part(self, whole: Table, junction: Int) -> Bool {
+  @rows == whole.rows.filter(row => not passes(row.route, junction))
+}
+
 // The rows that `junction` can use. A route that comes back to it is never its best, and leaving
 // those out stops neighbors from offering each other an old route over and over after bad news.
 pub fn Table.avoiding(self, junction: Int) -> Table {
+  claim result.is_usable_part(self, junction)
+
   Table { rows: @rows.filter(row => not row.route.any(hop => hop.to == junction)) }
 }
 

@@ -1,0 +1,101 @@
+// The proof that settled signs are exact, in a city of any shape.
+part proofs/settled
+
+import ./advice { advise }
+import ./arrivals { Hop, Table, leaving_later_is_never_earlier, passes }
+import ./bridge { Bridge }
+import ./city { City, Road }
+import ./junction { Junction }
+import ./openings { Schedule }
+import ./routing { Exit, is_best }
+import ./times { clock_limit, end_of_time }
+
+// Every node's state, and one of the destinations, which has the position `guide`.
+pub spec data World { city: City, bridges: [Bridge], junctions: [Junction], guide: Int, now: Int }
+
+// When a driver gets to a road's far end, going by what its bridge really plans.
+spec fn World.far_end(self, road: Road, departure: Int) -> Int {
+  at_bridge = departure + road.approach
+  bridge = @bridges.get(road.bridge else -1) else return at_bridge + road.beyond
+  bridge.schedule.crossing_time(at_bridge) + road.beyond
+}
+
+pub spec fn World.drive(self, route: [Hop], departure: Int) -> Int {
+  claim result >= departure
+
+  hop = route.first() else return departure
+  road = @city.roads.get(hop.road) else return departure
+  @drive(route[1..], @far_end(road, departure))
+}
+
+pub spec fn World.leads_there(self, start: Int, route: [Hop]) -> Bool {
+  hop = route.first() else return @city.destinations.get(@guide) == start
+  road = @city.roads.get(hop.road) else return false
+  road.from == start and road.to == hop.to and @leads_there(hop.to, route[1..])
+}
+
+pub spec fn World.has_table(self, junction: Int) -> Bool {
+  0 <= junction < @junctions.size and 0 <= @guide < @junctions[junction].guides.size
+}
+
+pub spec fn World.table_at(self, junction: Int) -> Table {
+  require @has_table(junction)
+
+  @junctions[junction].guides[@guide].arrivals
+}
+
+// Every junction has heard the latest from its bridges and its neighbors, and has worked it in.
+pub spec fn World.is_settled(self) -> Bool {
+  (every junction in 0..@junctions.size { @is_caught_up(junction) })
+    and every number, road in @city.roads {
+      road.from < @junctions.size and @junctions[road.from].exits.any(exit => exit.number == number)
+    }
+}
+
+spec fn World.is_caught_up(self, number: Int) -> Bool {
+  if not @has_table(number) { return false }
+  junction = @junctions[number]
+  guide = junction.guides[@guide]
+  junction.number == number
+    and @city.destinations.get(@guide) == guide.destination
+    and not guide.is_stale
+    and guide.refreshed_at <= @now
+    and guide.onward.size == junction.exits.size
+    and every at, exit in junction.exits {
+      @city.roads.get(exit.number) == exit.road
+        and exit.road.from == number
+        and @knows_openings(exit)
+        and @has_table(exit.road.to)
+        and guide.onward[at].is_usable_part(@table_at(exit.road.to), number)
+    }
+}
+
+spec fn World.knows_openings(self, exit: Exit) -> Bool {
+  bridge = @bridges.get(exit.road.bridge else -1) else return exit.schedule.openings.size == 0
+  exit.schedule.openings == bridge.schedule.openings
+}
+
+// No route at all, even one with loops, beats a settled sign. If there is one, the sign has one
+// too.
+pub proof fn nothing_beats_the_sign(world: World, start: Int, departure: Int, route: [Hop]) {
+  require world.is_settled(), world.has_table(start), world.now <= departure <= end_of_time
+  require world.leads_there(start, route), world.drive(route, departure) <= end_of_time
+  claim advise(world.table_at(start), departure) is some(advice)
+    and advice.arrival <= world.drive(route, departure)
+
+  table_is_earliest(world, start, departure, route)
+}
+
+// A settled sign's route leads to the destination, and gets there in the very second that it says.
+pub proof fn the_sign_keeps_its_word(world: World, start: Int, departure: Int) {
+  require world.is_settled(), world.has_table(start), world.now <= departure <= end_of_time
+  claim if advise(world.table_at(start), departure) is some(advice) {
+    world.leads_there(start, advice.route)
+      and world.drive(advice.route, departure) == advice.arrival
+  }
+
+  if world.table_at(start).arrival(departure) <= end_of_time {
+    route_is_real(world, start, departure)
+    table_is_earliest(world, start, departure, world.table_at(start).route(departure))
+  }
+}
