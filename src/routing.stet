@@ -59,16 +59,8 @@ pub fn build_table(exits: [Exit], onward: [Table], now: Int) -> Table {
 
     row = next_row(exits, onward, departure) else return arrivals
 
-    proof later_is_no_better(exits, onward, departure - 1, departure)
     departure = row.last + 1
     arrivals.add(row)
-  }
-}
-
-proof fn later_is_no_better(exits: [Exit], onward: [Table], early: Int, late: Int) {
-  require early <= late, onward.size == exits.size
-  claim every at in 0..exits.size {
-    onward[at].arrival(exits[at].far_end(early)) <= onward[at].arrival(exits[at].far_end(late))
   }
 }
 

@@ -6,9 +6,8 @@ import ./arrivals { Hop, Table, leaving_later_is_never_earlier, passes }
 import ./bridge { Bridge }
 import ./city { City, Road }
 import ./junction { Junction }
-import ./openings { Schedule }
 import ./routing { Exit, is_best }
-import ./times { clock_limit, end_of_time }
+import ./times { end_of_time }
 
 // Every node's state, and one of the destinations, which has the position `guide`.
 pub spec data World { city: City, bridges: [Bridge], junctions: [Junction], guide: Int, now: Int }

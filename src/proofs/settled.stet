@@ -8,8 +8,6 @@ proof fn table_is_earliest(world: World, start: Int, departure: Int, route: [Hop
   decreases route.size
   claim world.table_at(start).arrival(departure) <= world.drive(route, departure)
 
-  prove world.is_caught_up(start)
-
   if route.first() is some(hop) {
     road = world.city.roads[hop.road]
     exits = world.junctions[start].exits
@@ -33,24 +31,16 @@ proof fn no_exit_is_better(world: World, start: Int, at: Int, departure: Int) {
 
   claim world.table_at(start).arrival(departure) <= world.table_at(exit.road.to).arrival(there)
 
-  prove world.is_caught_up(start)
   guide = world.junctions[start].guides[world.guide]
   whole = world.table_at(exit.road.to)
   exit_is_true(world, exit, departure)
   if guide.destination == start {
+    // The driver is already there.
     prove world.table_at(start).arrival(departure) == departure
   } else if passes(whole.route(there), start) {
     stops_are_no_later(world, exit.road.to, there, start)
-    leaving_later_is_never_earlier(world.table_at(start), departure, there)
   } else {
     usable_row_is_kept(guide.onward[at], whole, start, there)
-    prove is_best(
-      world.junctions[start].exits,
-      guide.onward,
-      departure,
-      guide.arrivals.arrival(departure),
-      guide.arrivals.route(departure),
-    )
   }
 }
 
@@ -100,14 +90,11 @@ proof fn route_is_real(world: World, start: Int, departure: Int) {
   claim world.drive(world.table_at(start).route(departure), departure)
     <= world.table_at(start).arrival(departure)
 
-  prove world.is_caught_up(start)
-
   if world.city.destinations.get(world.guide) != start {
     step = first_step(world, start, departure)
     rest = world.table_at(step.hop.to).route(step.resumes)
     route_is_real(world, step.hop.to, step.resumes)
     driving_later_is_never_earlier(world, rest, world.far_end(step.road, departure), step.resumes)
-    prove world.table_at(start).route(departure)[1..] == rest
   }
 }
 
@@ -117,8 +104,6 @@ proof fn stops_are_no_later(world: World, start: Int, departure: Int, stop: Int)
   require passes(world.table_at(start).route(departure), stop)
   decreases world.table_at(start).route(departure).size
   claim world.table_at(stop).arrival(departure) <= world.table_at(start).arrival(departure)
-
-  prove world.is_caught_up(start)
 
   step = first_step(world, start, departure)
   if step.hop.to != stop { stops_are_no_later(world, step.hop.to, step.resumes, stop) }
@@ -154,18 +139,9 @@ proof fn usable_row_is_real(part: Table, whole: Table, junction: Int, departure:
   require part.is_usable_part(whole, junction), part.arrival(departure) <= end_of_time
   claim part.arrival(departure) == whole.arrival(resumes(part, departure))
   claim part.route(departure) == whole.route(resumes(part, departure))
-
-  if part.position(departure) is some(at) {
-    prove whole.rows.has(part.rows[at])
-    if whole.rows.find(part.rows[at]) is some(source) {
-      prove whole.position(resumes(part, departure)) == source
-    }
-  }
 }
 
 proof fn usable_row_is_kept(part: Table, whole: Table, junction: Int, departure: Int) {
   require part.is_usable_part(whole, junction), not passes(whole.route(departure), junction)
   claim part.arrival(departure) <= whole.arrival(departure)
-
-  if whole.position(departure) is some(at) { prove part.rows.has(whole.rows[at]) }
 }
