@@ -9,27 +9,23 @@ import ./times { format_length, format_time }
 
 pub fn format_report(scenario: Scenario, survey: Survey) -> Text {
   var sections = List<Text>()
-  if not scenario.events.is_empty() { sections.push(news_section(scenario, survey)) }
+  events = scenario.events.filter(event => event.time < survey.end)
+  if not events.is_empty() { sections.push(news_section(scenario.city, events, survey)) }
   for log in survey.logs { sections.push(sign_section(scenario.city, log)) }
   sections.push(totals_section(survey))
   sections.join("\n")
 }
 
-fn news_section(scenario: Scenario, survey: Survey) -> Text {
+fn news_section(city: City, events: [Event], survey: Survey) -> Text {
   var rows: List<List<Text>> = [["time", "bridge", "news", "settled after"]]
-  for at, event in scenario.events {
+  for at, event in events {
     settled = if survey.settled_at.get(at) is some(time) {
       format_length(time - event.time)
     } else {
       "not by the end"
     }
 
-    rows.push([
-      format_time(event.time),
-      scenario.city.bridges[event.bridge],
-      describe_news(event),
-      settled,
-    ])
+    rows.push([format_time(event.time), city.bridges[event.bridge], describe_news(event), settled])
   }
 
   "Announcements\n" + unicode.format_table(rows, [])

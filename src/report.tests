@@ -66,3 +66,7 @@ test "a sign says so if its destination can't be reached" {
   expect report_on("road A B 1m oneway\ndestination A", 0)
     .contains("00:00:00  00:09:59  no route  -     -      same\n")
 }
+
+test "news that comes after the run has ended isn't listed as unsettled" {
+  expect report_on(lock + "\n00:10 announce Lock tug 00:20 00:30", 0) == report_on(lock, 0)
+}

@@ -19,6 +19,7 @@ pub data SignLog { journey: Journey, periods: List<Period> = [] }
 pub data Tally { settled: Int = 0, spreading: Int = 0, worst: Int = 0 }
 
 pub data Survey {
+  end: Time,
   logs: List<SignLog>,
   tallies: List<Tally>,        // in the order of Grade.all
   settled_at: List<Int> = [],  // for each event, until one that the day ended too soon for
@@ -30,7 +31,7 @@ pub fn run(scenario: Scenario, faults: Faults, window: Window) -> Survey {
   simulation.warm_up()
 
   referee = Referee.new(scenario.city)
-  var survey = Survey { logs: [], tallies: List.filled(Grade.all.size, Tally {}) }
+  var survey = Survey { end: window.end, logs: [], tallies: List.filled(Grade.all.size, Tally {}) }
   for sign in scenario.signs {
     for guide, destination in scenario.city.destinations {
       if sign != destination {
