@@ -100,7 +100,9 @@ fn Junction.hear_notice(edit self, bridge: Size, name: Text, opening: Opening) {
 fn Guide.hear_table(edit self, exits: [Exit], neighbor: Size, serial: Int, arrivals: Table) {
   claim @is_stale or identical(self, Guide { ..old self, serials: @serials })
   claim every at, seen in old @serials {
-    if serial <= seen {
+    if serial > seen and exits.get(at)?.road.to == neighbor {
+      @serials.get(at) == serial and @onward.get(at) == arrivals
+    } else {
       @serials.get(at) == seen and @onward.get(at) == (old @onward).get(at)
     }
   }

@@ -1,5 +1,5 @@
 // How a junction works out its table from its neighbors' tables.
-import ./arrivals { Hop, Row, Table, is_sound, leaving_later_is_never_earlier }
+import ./arrivals { Hop, Row, Table, is_sound }
 import ./city { Road }
 import ./openings { Schedule }
 import ./times { end_of_time }
