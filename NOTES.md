@@ -17,5 +17,23 @@
    second and including waits, and I do arrive then if I follow it.
 3. Once a junction knows that an opening is canceled, no late message brings the opening back.
 4. News of an opening changes my directions only if it would have delayed me.
-5. A sign never sends me in a circle, even while news is still spreading.
+5. The route on a sign is a real one and has no circle in it, even while news is still spreading.
 6. However many messages are lost, repeated or overtaken, announcements settle once some get through.
+
+## Other rules
+- A driver who reaches a bridge in an opening's first second waits, and one who reaches it at its
+  end time crosses. Crossing takes no time of its own, and there are no queues.
+- Of routes that tie in both arrival and driving, a sign takes the street that's first in the file.
+- "Detour" means more driving than the usual route, with or without a wait. A different route that's
+  just as short is "clear", or "wait" if it has one.
+- While news is spreading, neighboring signs can disagree, and a sign can show a longer wait than it
+  will once its neighbors have caught up.
+- Junctions begin the day with correct tables for a city with no openings. The messages that it took
+  to build those aren't counted.
+- A message takes at least a second, and is sent again every 5 s until it's acknowledged.
+- An opening's name is used once per bridge, even if it's canceled. An opening can't be announced
+  after its start, or be extended or canceled after its end or its cancellation.
+- Lines with the same time take effect in the order of the file.
+- A length is at most 24h. Times go up to 99:59:59, so that an opening can run past midnight, but
+  the run stops at 24:00 unless `--until` says otherwise.
+- A junction and a bridge can't share a name. A destination has no sign for itself.
