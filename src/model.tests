@@ -2,11 +2,12 @@
 // nodes.
 import random
 import ./city { City, Road }
+import ./messages { Node }
 import ./network { Faults, Outage }
 import ./scenario { Event, Scenario }
 
 // Every random opening is over, and every outage too, before this second.
-pub const quiet_time = 260
+pub const quiet_time = 340
 
 // Lengths are short so that ties are common. Some junctions may be cut off, and some streets
 // parallel.
@@ -37,38 +38,73 @@ pub fn random_city(edit rng: random.Rng) -> City {
 
 pub fn random_scenario(edit rng: random.Rng) -> Scenario {
   city = random_city(edit rng)
-  var events = List<Event>()
-  for boat in 0..rng.between(1, 8) {
-    time = rng.below(120)
-    start = time + rng.below(60)
-    end = start + rng.between(1, 40)
-    announced = Event {
-      time,
-      bridge: rng.below(city.bridges.size),
-      opening: "boat{boat}",
-      order: :announce(start, end),
-    }
+  var events = List<Event>(), boats = List.filled(city.bridges.size, 0)
+  for _ in 0..rng.between(1, 8) {
+    // Each bridge counts its own boats, so different bridges use the same names.
+    bridge = rng.below(city.bridges.size)
+    boats[bridge] += 1
+    events.append(random_opening(edit rng, bridge, "boat{boats[bridge]}"))
+  }
 
-    events.push(announced)
+  var outages = List<Outage>()
+  for _ in 0..rng.between(1, 3) { outages.push(random_outage(edit rng, city)) }
+  Scenario { city, events: events.sorted_by(event => event.time), outages }
+}
 
-    changed = rng.between(time, end)
-    if rng.chance(0.4) {
-      events.push(Event { ..announced, time: changed, order: :extend(end + rng.between(1, 40)) })
-    }
+// An announcement, up to three extensions and perhaps a cancellation, in order of time.
+fn random_opening(edit rng: random.Rng, bridge: Size, name: Text) -> List<Event> {
+  var time = rng.below(120)
+  start = time + rng.below(60)
+  var end = start + rng.between(1, 40)
+  announced = Event { time, bridge, opening: name, order: :announce(start, end) }
+  var events: List<Event> = [announced]
+  while events.size <= 3 and rng.chance(0.4) {
+    time = random_change_time(edit rng, time, end)
+    end += rng.between(1, 40)
+    events.push(Event { ..announced, time, order: :extend(end) })
+  }
 
-    if rng.chance(0.4) {
-      events.push(Event { ..announced, time: rng.between(changed, end), order: :cancel })
-    }
+  if rng.chance(0.4) {
+    events.push(Event {
+      ..announced,
+      time: random_change_time(edit rng, time, end),
+      order: :cancel,
+    })
+  }
+
+  events
+}
+
+// Many changes come so soon after the last one that the two race through the network.
+fn random_change_time(edit rng: random.Rng, last_change: Int, end: Int) -> Int {
+  rng.between(last_change, if rng.chance(0.4) { min(last_change + 3, end) } else { end })
+}
+
+fn random_outage(edit rng: random.Rng, city: City) -> Outage {
+  node: Node = if rng.chance(0.5) {
+    :bridge(rng.below(city.bridges.size))
+  } else {
+    :junction(rng.below(city.junctions.size))
   }
 
   start = rng.below(200)
-  outage = Outage {
-    node: :junction(rng.below(city.junctions.size)),
-    start,
-    end: start + rng.between(1, 50),
-  }
+  Outage { node, start, end: start + rng.between(1, 50) }
+}
 
-  Scenario { city, events: events.sorted_by(event => event.time), outages: [outage] }
+test "random days have bridge outages, second extensions, and one name on two bridges" {
+  var rng = random.new(1), days = List<Scenario>()
+  for _ in 0..20 { days.push(random_scenario(edit rng)) }
+
+  expect days.any(day => day.outages.any(outage => outage.node is :bridge(_)))
+  expect days.any(day => day.events.any(event => {
+    day.events.count(other => {
+      other.order is :extend(_) and other.bridge == event.bridge and other.opening == event.opening
+    }) >= 2
+  }))
+
+  expect days.any(day => day.events.any(event => {
+    day.events.any(other => other.opening == event.opening and other.bridge != event.bridge)
+  }))
 }
 
 pub fn random_faults(edit rng: random.Rng) -> Faults {
@@ -82,6 +118,10 @@ pub fn random_faults(edit rng: random.Rng) -> Faults {
 
 data Closure { bridge: Int, name: Text, start: Int, end: Int }
 
+fn Closure.is_subject_of(self, event: Event) -> Bool {
+  @bridge == event.bridge and @name == event.opening
+}
+
 pub type Model { city: City, closures: List<Closure> }
 
 // The city with all that has been announced by `now`.
@@ -92,9 +132,9 @@ pub fn Model.new(scenario: Scenario, now: Int) -> Model {
       :announce(start, end) =>
         closures.push(Closure { bridge: event.bridge, name: event.opening, start, end })
       :extend(end) => for edit closure in closures {
-        if closure.name == event.opening { closure.end = end }
+        if closure.is_subject_of(event) { closure.end = end }
       }
-      :cancel => closures.retain(closure => closure.name != event.opening)
+      :cancel => closures.retain(closure => not closure.is_subject_of(event))
     }
   }
 

@@ -19,6 +19,7 @@ fn settled_day(seed: u32, earliest: u8) -> (City, Simulation, Int) {
   var rng = random.new(seed)
   scenario = random_scenario(edit rng)
   var simulation = Simulation.new(scenario, random_faults(edit rng)), now = Int(earliest)
+  if rng.chance(0.7) { simulation.warm_up() }
   simulation.run_through(now)
   while not simulation.is_settled() {
     now += 1
