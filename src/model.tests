@@ -1,6 +1,7 @@
 // Small random cities, and a slow model of driving through them that shares no logic with the
 // nodes.
 import random
+import ./advice { Verdict }
 import ./city { City, Road }
 import ./messages { Node }
 import ./network { Faults, Outage }
@@ -156,16 +157,48 @@ pub fn Model.drive(self, roads: [Int], departure: Int) -> Int {
   time
 }
 
-// Tries every route that passes no junction twice.
-pub fn Model.earliest(self, from: Int, to: Int, departure: Int, passed: [Int] = []) -> Int? {
-  if from == to { return departure }
-  var arrivals = List<Int>()
+// Every route that passes no junction twice.
+fn Model.routes(self, from: Int, to: Int, passed: [Int] = []) -> List<List<Int>> {
+  if from == to { return [[]] }
+  var routes = List<List<Int>>()
   for number, road in @city.roads {
     if road.from != from or passed.has(road.to) { continue }
-    if @earliest(road.to, to, @drive([number], departure), passed + [from]) is some(arrival) {
-      arrivals.push(arrival)
-    }
+    for rest in @routes(road.to, to, passed + [from]) { routes.push([number] + rest) }
   }
 
-  arrivals.min()
+  routes
+}
+
+fn Model.driving(self, roads: [Int]) -> Int { roads.sum(road => @city.roads[road].seconds()) }
+
+// A tie goes to less driving, and then to the street that's first in the file.
+pub fn Model.best_route(self, from: Int, to: Int, departure: Int) -> List<Int>? {
+  tries = @routes(from, to).map(roads => (@drive(roads, departure), @driving(roads), roads))
+  (try tries.min()).2
+}
+
+pub fn Model.earliest(self, from: Int, to: Int, departure: Int) -> Int? {
+  @routes(from, to).map(roads => @drive(roads, departure)).min()
+}
+
+pub fn Model.is_detour(self, from: Int, to: Int, roads: [Int]) -> Bool {
+  @routes(from, to).any(other => @driving(other) < @driving(roads))
+}
+
+// All that a sign tells a driver.
+pub data Directions { verdict: Verdict, roads: List<Int>, driving: Int, arrival: Int }
+
+pub fn Model.directions(self, from: Int, to: Int, departure: Int) -> Directions? {
+  roads = try @best_route(from, to, departure)
+  arrival = @drive(roads, departure)
+  driving = @driving(roads)
+  verdict: Verdict = if @is_detour(from, to, roads) {
+    :detour
+  } else if arrival - departure == driving {
+    :clear
+  } else {
+    :wait
+  }
+
+  Directions { verdict, roads, driving, arrival }
 }

@@ -1,8 +1,9 @@
 import random
+import ./advice { advise }
 import ./arrivals { Row }
 import ./bridge { Order }
 import ./city { City }
-import ./model { Model, quiet_time, random_city, random_faults, random_scenario }
+import ./model { Directions, Model, quiet_time, random_city, random_faults, random_scenario }
 import ./scenario { parse }
 import ./times { Time }
 
@@ -11,6 +12,12 @@ const patience = 5000
 
 fn Simulation.row(self, junction: Int, guide: Int, departure: Int) -> Row? {
   @junctions[junction].guides[guide].arrivals.row_for(departure)
+}
+
+fn Simulation.sign(self, junction: Int, guide: Int, departure: Int) -> Directions? {
+  advice = try advise(@junctions[junction].guides[guide].arrivals, departure)
+  roads = advice.route.map(hop => hop.road)
+  Directions { verdict: advice.verdict, roads, driving: advice.driving, arrival: advice.arrival }
 }
 
 // When a driver arrives who takes just the first road from each junction's table.
@@ -32,6 +39,8 @@ fn expect_exact(simulation: Simulation, scenario: Scenario, now: Int) {
         best = model.earliest(junction, destination, departure)
         expect simulation.row(junction, guide, departure).map(row => row.arrival(departure)) == best
         expect simulation.follow_signs(model, junction, guide, departure) == best
+        expect simulation.sign(junction, guide, departure)
+          == model.directions(junction, destination, departure)
       }
     }
   }
@@ -74,6 +83,26 @@ test "while news spreads, every route is a real one that passes no junction twic
       for guide in junction.guides {
         for row in guide.arrivals.rows {
           expect_simple_route(scenario.city, junction.number, guide.destination, row)
+        }
+      }
+    }
+  }
+}
+
+test "while news spreads, a sign says detour just when a shorter route exists" (seed: u32) {
+  var rng = random.new(seed)
+  scenario = random_scenario(edit rng)
+  model = Model.new(scenario, 0)
+  var simulation = Simulation.new(scenario, random_faults(edit rng))
+  simulation.warm_up()
+  for now in 0..quiet_time {
+    simulation.run_through(now)
+    for junction in 0..scenario.city.junctions.size {
+      for guide, destination in scenario.city.destinations {
+        if simulation.sign(junction, guide, now) is some(sign) {
+          expect (sign.verdict is :detour) == model.is_detour(junction, destination, sign.roads)
+        } else {
+          expect model.earliest(junction, destination, now) is none
         }
       }
     }
