@@ -1,11 +1,11 @@
 import random
-import ./advice { advise }
+import ./advice { Verdict, advise }
 import ./arrivals { Row }
 import ./bridge { Order }
 import ./city { City }
 import ./model { Directions, Model, quiet_time, random_city, random_faults, random_scenario }
 import ./scenario { parse }
-import ./times { Time }
+import ./times { Time, hour }
 
 // Even at 60% loss, no random day comes near this.
 const patience = 5000
@@ -163,6 +163,67 @@ test "news of an opening never changes the directions of a driver it wouldn't de
   }
 }
 
+// While news is on its way, each node's idea of the openings lies somewhere between these two.
+data Bounds { lightest: Model, heaviest: Model }
+
+// `since` is the last second in which news had settled.
+fn Bounds.new(scenario: Scenario, since: Int, now: Int) -> Bounds {
+  good_news = scenario.events.filter(event => event.time <= since or event.order is :cancel)
+  bad_news = scenario.events.filter(event => event.time <= since or event.order is not :cancel)
+  Bounds {
+    lightest: Model.new(Scenario { ..scenario, events: good_news }, now),
+    heaviest: Model.new(Scenario { ..scenario, events: bad_news }, now),
+  }
+}
+
+// Whether an opening in the news delays these roads, or did delay better ones until it was
+// canceled.
+fn Bounds.concerns(self, from: Int, to: Int, departure: Int, roads: [Int]) -> Bool {
+  @heaviest.drive(roads, departure) > @lightest.drive(roads, departure)
+    or @lightest.best_route(from, to, departure) != roads
+}
+
+fn expect_only_delayed_drivers_affected(
+  before: Junction,
+  after: Junction,
+  bounds: Bounds,
+  now: Int,
+) {
+  for at, guide in after.guides {
+    old_table = before.guides[at].arrivals
+    if guide.arrivals == old_table { continue }
+    for departure in now..quiet_time {
+      advice = advise(old_table, departure)
+      if advise(guide.arrivals, departure) != advice {
+        roads = (advice else panic("openings don't make new routes")).route.map(hop => hop.road)
+        expect bounds.concerns(after.number, guide.destination, departure, roads)
+      }
+    }
+  }
+}
+
+test "extensions, cancellations and overlapping news spare drivers they don't delay" (seed: u32) {
+  var rng = random.new(seed)
+  scenario = random_scenario(edit rng)
+  var simulation = Simulation.new(scenario, random_faults(edit rng))
+  simulation.warm_up()
+  var settled = simulation.junctions, settled_at = -1
+  for now in 0..quiet_time {
+    previous = simulation.junctions
+    simulation.run_through(now)
+    for at, junction in simulation.junctions {
+      if junction.guides == previous[at].guides { continue }
+      bounds = Bounds.new(scenario, settled_at, now)
+      expect_only_delayed_drivers_affected(settled[at], junction, bounds, now)
+    }
+
+    if simulation.is_settled() {
+      settled = simulation.junctions
+      settled_at = now
+    }
+  }
+}
+
 test "a canceled opening leaves no trace, however late its announcement comes" (seed: u32) {
   var rng = random.new(seed)
   events = [order_at(10, :announce(3000, 3100)), order_at(20, :extend(3200)), order_at(30, :cancel)]
@@ -187,6 +248,71 @@ test "a canceled opening leaves no trace, however late its announcement comes" (
   expect simulation.is_settled() and not informed.is_empty()
   expect simulation.directions([2990, 3050, 3150]) == usual
   expect_exact(simulation, scenario, 2990)
+}
+
+// The junctions beyond the bridge's end hear of the opening and its cancellation only from tables.
+test "a late table never brings a canceled opening back to a distant sign" (seed: u32) {
+  scenario = parse("""
+    bridge Lock Near Quay 1s 1s
+    road Middle Near 1s
+    road Far Middle 1s
+    destination Quay
+    00:00:00 announce Lock barge 01:00 01:10
+    00:01:00 cancel Lock barge
+    """)
+  var simulation =
+    Simulation.new(scenario, Faults { loss: 20, duplicates: 50, max_delay: 90, seed })
+  simulation.warm_up()
+
+  var stories = List.filled(scenario.city.junctions.size, List<Verdict>())
+  for now in 0..later {
+    simulation.run_through(now)
+    for junction, edit story in stories {
+      if simulation.sign(junction, 0, 3600) is some(sign) and story.last() != sign.verdict {
+        story.push(sign.verdict)
+      }
+    }
+  }
+
+  for story in stories { expect story is [:clear] | [:clear, :wait, :clear] }
+}
+
+test "once news has settled, the copies still in flight change nothing" (seed: u32) {
+  var rng = random.new(seed)
+  scenario = random_scenario(edit rng)
+  var simulation = Simulation.new(scenario, random_faults(edit rng))
+  simulation.warm_up()
+  for now in 0..quiet_time {
+    was_settled = simulation.is_settled()
+    before = simulation.junctions
+    simulation.run_through(now)
+    if was_settled and not scenario.events.any(event => event.time == now) {
+      expect simulation.is_settled()
+      for at, junction in simulation.junctions {
+        expect junction.exits == before[at].exits and junction.guides == before[at].guides
+      }
+    }
+  }
+}
+
+// A node that gave up after some number of tries would leave these signs wrong, or unsettled.
+test "news settles after hours in which no message gets through" {
+  node = each("Lock", "Near", "Far")
+  scenario = parse("""
+    bridge Lock Near Quay 1s 1s
+    road Far Near 1s
+    destination Quay
+    outage {node} 00:00 06:00
+    00:00:10 announce Lock barge 06:01 06:02
+    """)
+  var simulation =
+    Simulation.new(scenario, Faults { loss: 0, duplicates: 0, max_delay: 1, seed: 1 })
+  simulation.warm_up()
+  simulation.run_through(6 * hour - 1)
+  expect not simulation.is_settled()
+  simulation.run_through(6 * hour + 15)
+  expect simulation.is_settled()
+  expect_exact(simulation, scenario, 6 * hour + 15)
 }
 
 // Neighbors that believed each other's old routes would take a message for every second of the
