@@ -53,6 +53,19 @@ pub fn Bridge.new(number: Size, take listeners: List<Size>) -> Bridge {
 }
 
 pub fn Bridge.carry_out(edit self, name: Text, order: Order, now: Int) {
+  claim if succeeds and order is :announce(start, end) {
+    @schedule.openings.get(name) == :planned(start, end)
+  }
+
+  claim if succeeds and order is :extend(end) {
+    (old @schedule).openings.get(name) is some(:planned(start, _))
+      and @schedule.openings.get(name) == :planned(start, end)
+  }
+
+  claim every other: Text {
+    other == name or @schedule.openings.get(other) == (old @schedule).openings.get(other)
+  }
+
   claim if fails { identical(self, old self) }
   claim if succeeds and order is :cancel { @schedule.is_canceled(name) }
   claim every other: Text {

@@ -43,6 +43,25 @@ pub spec fn keeps_cancellations(before: [Exit], after: [Exit]) -> Bool {
   }
 }
 
+// In particular, a late announcement hasn't undone an extension.
+pub spec fn keeps_openings(before: [Exit], after: [Exit]) -> Bool {
+  after.size == before.size and every at in 0..before.size {
+    after[at].number == before[at].number
+      and after[at].road == before[at].road
+      and after[at].schedule.remembers(before[at].schedule)
+  }
+}
+
+// The junction already has this table from its sender, or a later one.
+pub spec fn Junction.is_overtaken(self, message: Message) -> Bool {
+  :arrivals(guide, _) = message.body else return false
+  guide < @guides.size and every at, exit in @exits {
+    if message.from == :junction(exit.road.to) {
+      @guides[guide].serials.get(at) is some(seen) and message.serial <= seen
+    }
+  }
+}
+
 pub fn Junction.new(number: Size, city: City) -> Junction {
   var exits = List<Exit>()
   for at, road in city.roads {
@@ -64,7 +83,9 @@ pub fn Junction.new(number: Size, city: City) -> Junction {
 }
 
 pub fn Junction.receive(edit self, message: Message) {
-  claim keeps_cancellations(old @exits, @exits)
+  claim keeps_cancellations(old @exits, @exits) and keeps_openings(old @exits, @exits)
+  claim if message.body is :arrivals(_, _) { @is_overtaken(message) }
+  claim if (old self).is_overtaken(message) { @guides == old @guides }
   claim if message.from is :bridge(bridge) and message.body is :notice(name, :canceled) {
     every exit in @exits {
       if exit.road.bridge == bridge { exit.schedule.is_canceled(name) }
@@ -82,7 +103,7 @@ pub fn Junction.receive(edit self, message: Message) {
 }
 
 fn Junction.hear_notice(edit self, bridge: Size, name: Text, opening: Opening) {
-  claim keeps_cancellations(old @exits, @exits)
+  claim keeps_cancellations(old @exits, @exits) and keeps_openings(old @exits, @exits)
   claim if opening is :canceled {
     every exit in @exits {
       if exit.road.bridge == bridge { exit.schedule.is_canceled(name) }

@@ -26,10 +26,27 @@ pub proof fn order_of_news_is_ignored(a: Opening, b: Opening, c: Opening) {
   claim combined(a, a) == a
 }
 
+// `known` is no older than `news`: it's canceled, or else both are planned and it spans all of it.
+pub spec fn supersedes(known: Opening, news: Opening) -> Bool {
+  :planned(start, end) = known else return true
+  news is :planned(old_start, old_end) and start <= old_start and old_end <= end
+}
+
 pub fn Schedule.new() -> Schedule { Schedule {} }
 
 pub spec fn Schedule.is_canceled(self, name: Text) -> Bool {
   @openings.get(name) is some(:canceled)
+}
+
+pub spec fn Schedule.includes(self, name: Text, news: Opening) -> Bool {
+  @openings.get(name) is some(known) and supersedes(known, news)
+}
+
+// No opening has been dropped, cut short or brought back since `earlier`.
+pub spec fn Schedule.remembers(self, earlier: Schedule) -> Bool {
+  every name: Text {
+    if earlier.openings.get(name) is some(opening) { @includes(name, opening) }
+  }
 }
 
 // Returns whether the news changed anything.
@@ -43,6 +60,8 @@ pub fn Schedule.learn(edit self, name: Text, news: Opening) -> Bool {
     other == name or @openings.get(other) == (old @openings).get(other)
   }
 
+  claim @includes(name, news) and @remembers(old self)
+  claim result == not (old self).includes(name, news)
   claim result or identical(self, old self)
 
   updated = if @openings.get(name) is some(known) { combined(known, news) } else { news }
