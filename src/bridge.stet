@@ -1,5 +1,5 @@
 // The rules that a bridge follows: it tells the junctions at its ends of each change of plan.
-import ./messages { Message, Outbox }
+import ./messages { Message, Outbox, last_about }
 import ./openings { Opening, Schedule }
 import ./times { Time }
 
@@ -45,7 +45,26 @@ fn unfinished(schedule: Schedule, name: Text, now: Int) -> (Time, Time) {
   (start, end)
 }
 
-pub type Bridge { pub readonly schedule: Schedule, listeners: List<Size>, outbox: Outbox }
+pub type Bridge {
+  pub readonly schedule: Schedule,
+  pub readonly listeners: List<Size>,
+  pub readonly outbox: Outbox,
+}
+  // It has told nobody of anything beyond its plans.
+  claim every message in @outbox.posted {
+    message.body is :notice(name, opening) and @schedule.includes(name, opening)
+  }
+
+  // Each listener has been sent the current plan for each opening.
+  claim every listener in @listeners {
+    every name: Text { is_told(@outbox.posted, listener, name, @schedule) }
+  }
+
+pub spec fn is_told(posted: [Message], listener: Size, name: Text, schedule: Schedule) -> Bool {
+  opening = schedule.openings.get(name) else return true
+  last_about(posted, :junction(listener), :opening(name)) is some(last)
+    and last.body == :notice(name, opening)
+}
 
 // `listeners` are the junctions that have a road out over this bridge.
 pub fn Bridge.new(number: Size, take listeners: List<Size>) -> Bridge {
@@ -53,6 +72,8 @@ pub fn Bridge.new(number: Size, take listeners: List<Size>) -> Bridge {
 }
 
 pub fn Bridge.carry_out(edit self, name: Text, order: Order, now: Int) {
+  claim @listeners == old @listeners and @outbox.owner == (old @outbox).owner
+  claim @outbox.sent == (old @outbox).sent and @outbox.received == (old @outbox).received
   claim if succeeds and order is :announce(start, end) {
     @schedule.openings.get(name) == :planned(start, end)
   }
@@ -74,7 +95,19 @@ pub fn Bridge.carry_out(edit self, name: Text, order: Order, now: Int) {
 
   opening = decide(@schedule, name, order, now)
   _ = @schedule.learn(name, opening)
-  for junction in @listeners {
+  for done, junction in @listeners {
+    invariant @outbox.owner == (old @outbox).owner
+    invariant @outbox.sent == (old @outbox).sent and @outbox.received == (old @outbox).received
+    invariant every message in @outbox.posted {
+      message.body is :notice(other, news) and @schedule.includes(other, news)
+    }
+
+    invariant every at, listener in @listeners {
+      every other: Text {
+        (other == name and at >= done) or is_told(@outbox.posted, listener, other, @schedule)
+      }
+    }
+
     @outbox.post(:junction(junction), :notice(name, opening), now)
   }
 }

@@ -21,13 +21,21 @@ pub type Network {
   outages: List<Outage>,
   rng: random.Rng,
   in_flight: Map<Int, List<Message>> = Map(),  // by the second of arrival
+  pub readonly accepted: ProofOnly<List<Message>> = proof_only([]),
 }
+  // Whatever else goes wrong, it never makes up or alters a message.
+  claim every _, messages in @in_flight {
+    every message in messages { @accepted.has(message) }
+  }
 
 pub fn Network.new(faults: Faults, take outages: List<Outage>) -> Network {
   Network { faults, outages, rng: random.new(faults.seed) }
 }
 
 pub fn Network.send(edit self, message: Message, now: Int) {
+  claim @accepted == old @accepted + [message]
+
+  @accepted = proof_only(@accepted + [message])
   @traffic.sent += 1
   @send_copy(message, now)
   if @happens(@faults.duplicates) {
@@ -37,6 +45,8 @@ pub fn Network.send(edit self, message: Message, now: Int) {
 }
 
 fn Network.send_copy(edit self, message: Message, now: Int) {
+  proved require @accepted.has(message)
+
   arrival = now + @rng.between(1, @faults.max_delay)
   if @happens(@faults.loss) or @is_down(message.from, now) or @is_down(message.to, arrival) {
     @traffic.lost += 1
@@ -53,6 +63,8 @@ fn Network.is_down(self, node: Node, time: Int) -> Bool {
 
 // The messages that arrive in this second, in any order.
 pub fn Network.deliver(edit self, now: Int) -> List<Message> {
+  claim @accepted == old @accepted and every message in result { @accepted.has(message) }
+
   var messages = @in_flight.swap_remove(now) else return []
   @rng.shuffle(edit messages)
   messages

@@ -12,7 +12,7 @@ pub data Gap { first: Int, last: Int }
 
 // An opening only ever gets longer or is canceled, so its news can be combined in any order, any
 // number of times, and needs no version number.
-fn combined(known: Opening, news: Opening) -> Opening {
+pub fn combined(known: Opening, news: Opening) -> Opening {
   match (known, news) {
     (:planned(start, end), :planned(new_start, new_end)) =>
       :planned(min(start, new_start), max(end, new_end))
