@@ -2,8 +2,9 @@
 // bridges and by the junctions at their far ends.
 import ./arrivals { Table }
 import ./city { City }
-import ./messages { Message, Outbox }
-import ./openings { Opening, Schedule }
+import ./knowledge { known_opening, newest_table }
+import ./messages { Message, Node, Outbox, last_about }
+import ./openings { Opening, Schedule, combined }
 import ./routing { Exit, build_table, is_best_table }
 
 // What a junction keeps for one destination.
@@ -25,14 +26,53 @@ pub spec fn Guide.is_current(self, junction: Size, exits: [Exit]) -> Bool {
   }
 }
 
+// For each exit, the guide holds the newest table that has come from its far end.
+pub spec fn Guide.holds_newest(
+  self,
+  position: Int,
+  junction: Size,
+  exits: [Exit],
+  received: [Message],
+) -> Bool {
+  @onward.size == @serials.size == exits.size and every at, exit in exits {
+    if newest_table(received, exit.road.to, position) is some(newest) {
+      @serials[at] == newest.serial
+        and newest.body is :arrivals(_, whole)
+        and @onward[at].is_usable_part(whole, junction)
+    } else {
+      @serials[at] == 0 and @onward[at].rows.size == 0
+    }
+  }
+}
+
+// The last table that the feeder was sent for this guide is `arrivals`.
+pub spec fn was_told(posted: [Message], feeder: Size, guide: Size, arrivals: Table) -> Bool {
+  last = last_about(posted, :junction(feeder), :guide(guide)) else return arrivals.rows.size == 0
+  last.body is :arrivals(_, whole) and whole.rows == arrivals.rows
+}
+
+pub spec fn Guide.is_published(self, position: Size, feeders: [Size], posted: [Message]) -> Bool {
+  every feeder in feeders { was_told(posted, feeder, position, @arrivals) }
+}
+
 pub type Junction {
   pub readonly number: Size,
   pub readonly exits: List<Exit>,
   pub readonly guides: List<Guide>,  // in the order of City.destinations
-  feeders: List<Size>,               // the junctions that have a road to this one
-  outbox: Outbox,
+  pub readonly feeders: List<Size>,  // the junctions that have a road to this one
+  pub readonly outbox: Outbox,
 }
   claim every guide in @guides { guide.is_stale or guide.is_current(@number, @exits) }
+  claim @outbox.owner == :junction(@number)
+  claim every exit in @exits { knows_openings(exit, @outbox.received) }
+  claim every at, guide in @guides { guide.holds_newest(at, @number, @exits, @outbox.received) }
+  claim every at, guide in @guides { guide.is_published(at, @feeders, @outbox.posted) }
+
+pub spec fn knows_openings(exit: Exit, received: [Message]) -> Bool {
+  every name: Text {
+    exit.schedule.openings.get(name) == known_opening(received, exit.road.bridge, name)
+  }
+}
 
 // Every opening that was known to be canceled still is.
 pub spec fn keeps_cancellations(before: [Exit], after: [Exit]) -> Bool {
@@ -94,7 +134,14 @@ pub fn Junction.receive(edit self, message: Message) {
 
   @outbox.acknowledge(message)
   match (message.from, message.body) {
-    (:bridge(bridge), :notice(name, opening)) => @hear_notice(bridge, name, opening)
+    (:bridge(bridge), :notice(name, opening)) => if hear_notice(
+      edit @exits,
+      bridge,
+      name,
+      opening,
+    ) {
+      for edit guide in @guides { guide.is_stale = true }
+    }
     (:junction(neighbor), :arrivals(guide, arrivals)) =>
       @guides[guide].hear_table(@exits, neighbor, message.serial, arrivals.avoiding(@number))
     (_, :receipt) => {}
@@ -102,19 +149,27 @@ pub fn Junction.receive(edit self, message: Message) {
   }
 }
 
-fn Junction.hear_notice(edit self, bridge: Size, name: Text, opening: Opening) {
-  claim keeps_cancellations(old @exits, @exits) and keeps_openings(old @exits, @exits)
-  claim if opening is :canceled {
-    every exit in @exits {
-      if exit.road.bridge == bridge { exit.schedule.is_canceled(name) }
+// Returns whether the notice changed anything.
+fn hear_notice(edit exits: [Exit], bridge: Size, name: Text, opening: Opening) -> Bool {
+  claim keeps_cancellations(old exits, exits) and keeps_openings(old exits, exits)
+  claim result or identical(exits, old exits)
+  claim every at, exit in old exits {
+    every other: Text {
+      exits[at].schedule.openings.get(other)
+        == if exit.road.bridge == bridge and other == name {
+          combined(exit.schedule.openings.get(name) else opening, opening)
+        } else {
+          exit.schedule.openings.get(other)
+        }
     }
   }
 
-  for edit exit in @exits {
-    if exit.road.bridge == bridge and exit.schedule.learn(name, opening) {
-      for edit guide in @guides { guide.is_stale = true }
-    }
+  var is_news = false
+  for edit exit in exits {
+    if exit.road.bridge == bridge and exit.schedule.learn(name, opening) { is_news = true }
   }
+
+  is_news
 }
 
 // A table that was overtaken is ignored, since it may allow for an opening that's been canceled.
@@ -145,21 +200,51 @@ pub fn Junction.tick(edit self, now: Int) -> List<Message> {
   claim every guide in @guides { not guide.is_stale }
 
   for at, edit guide in @guides {
+    invariant @outbox.owner == (old @outbox).owner
+    invariant @outbox.sent == (old @outbox).sent and @outbox.received == (old @outbox).received
+    invariant every other, each in @guides { each.is_published(other, @feeders, @outbox.posted) }
+    invariant every other, each in @guides {
+      each.holds_newest(other, @number, @exits, @outbox.received)
+    }
+
     if guide.is_stale and guide.refresh(@number, @exits, now) {
-      arrivals = Frozen.of(guide.arrivals)
-      for feeder in @feeders {
-        @outbox.post(:junction(feeder), :arrivals(at, arrivals), now)
-      }
+      publish(edit @outbox, @feeders, at, guide.arrivals, now)
     }
   }
 
   @outbox.take_due(now)
 }
 
+fn publish(edit outbox: Outbox, feeders: [Size], guide: Size, arrivals: Table, now: Int) {
+  claim outbox.owner == (old outbox).owner
+  claim outbox.sent == (old outbox).sent and outbox.received == (old outbox).received
+  claim every feeder in feeders { was_told(outbox.posted, feeder, guide, arrivals) }
+  claim keeps_other_guides((old outbox).posted, outbox.posted, guide)
+
+  frozen = Frozen.of(arrivals)
+  for done, feeder in feeders {
+    invariant outbox.owner == (old outbox).owner
+    invariant outbox.sent == (old outbox).sent and outbox.received == (old outbox).received
+    invariant every told in feeders[..done] { was_told(outbox.posted, told, guide, arrivals) }
+    invariant keeps_other_guides((old outbox).posted, outbox.posted, guide)
+
+    outbox.post(:junction(feeder), :arrivals(guide, frozen), now)
+  }
+}
+
+spec fn keeps_other_guides(before: [Message], after: [Message], guide: Size) -> Bool {
+  every other: Size {
+    other == guide or every to: Node {
+      last_about(after, to, :guide(other)) == last_about(before, to, :guide(other))
+    }
+  }
+}
+
 // Returns whether anything changed for a driver who has yet to leave. If not, the news stops here.
 fn Guide.refresh(edit self, junction: Size, exits: [Exit], now: Int) -> Bool {
   require now >= 0
   claim not @is_stale and @is_current(junction, exits)
+  claim result or @arrivals == old @arrivals
 
   fresh = if @destination == junction {
     Table.at_destination().starting_at(now)
