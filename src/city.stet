@@ -15,8 +15,19 @@ pub data City {
   destinations: List<Size>,  // the junctions that every table leads to
 }
 
+// Whether every road joins two of its junctions, over one of its bridges or none.
+pub fn City.is_well_formed(self) -> Bool {
+  @roads.all(road => {
+    road.from < @junctions.size
+      and road.to < @junctions.size
+      and (road.bridge else -1) < @bridges.size
+  })
+}
+
 // The junctions at which the matching roads start, each one once.
 pub fn City.starts_of(self, matches: fn(Road) -> Bool) -> List<Size> {
+  claim every road in @roads { not matches(road) or result.has(road.from) }
+
   var starts = Set<Size>()
   for road in @roads {
     if matches(road) { starts.add(road.from) }

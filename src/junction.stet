@@ -61,12 +61,35 @@ pub type Junction {
   pub readonly guides: List<Guide>,  // in the order of City.destinations
   pub readonly feeders: List<Size>,  // the junctions that have a road to this one
   pub readonly outbox: Outbox,
+  pub readonly city: ProofOnly<City>,
 }
   claim every guide in @guides { guide.is_stale or guide.is_current(@number, @exits) }
   claim @outbox.owner == :junction(@number)
+  claim are_exits_of(@exits, @number, @city)
+  claim every road in @city.roads { road.to != @number or @feeders.has(road.from) }
+  claim @guides.size == @city.destinations.size
+    and every at, guide in @guides { guide.destination == @city.destinations[at] }
   claim every exit in @exits { knows_openings(exit, @outbox.received) }
   claim every at, guide in @guides { guide.holds_newest(at, @number, @exits, @outbox.received) }
   claim every at, guide in @guides { guide.is_published(at, @feeders, @outbox.posted) }
+
+// They're all the roads out of the junction, in the order of the file.
+pub spec fn are_exits_of(exits: [Exit], junction: Size, city: City) -> Bool {
+  (every exit in exits {
+    city.roads.get(exit.number) == exit.road and exit.road.from == junction
+  })
+    and (every j in 0..exits.size {
+      every i in 0..j { exits[i].number < exits[j].number }
+    })
+    and every number, road in city.roads {
+      road.from != junction or exits.any(exit => exit.number == number)
+    }
+}
+
+// None of its tables has left out the departures from `now` on.
+pub spec fn Junction.is_good_from(self, now: Int) -> Bool {
+  every guide in @guides { guide.refreshed_at <= now }
+}
 
 pub spec fn knows_openings(exit: Exit, received: [Message]) -> Bool {
   every name: Text {
@@ -103,6 +126,9 @@ pub spec fn Junction.is_overtaken(self, message: Message) -> Bool {
 }
 
 pub fn Junction.new(number: Size, city: City) -> Junction {
+  claim result.number == number and result.city == city and result.is_good_from(0)
+  claim result.outbox.sent.size == 0 and result.outbox.received.size == 0
+
   var exits = List<Exit>()
   for at, road in city.roads {
     if road.from == number {
@@ -119,10 +145,20 @@ pub fn Junction.new(number: Size, city: City) -> Junction {
   })
 
   feeders = city.starts_of(road => road.to == number)
-  Junction { number, exits, guides, feeders, outbox: Outbox.new(:junction(number)) }
+  Junction {
+    number,
+    exits,
+    guides,
+    feeders,
+    outbox: Outbox.new(:junction(number)),
+    city: proof_only(city),
+  }
 }
 
 pub fn Junction.receive(edit self, message: Message) {
+  claim @number == old @number and @city == old @city and @outbox.sent == (old @outbox).sent
+  claim @outbox.received == (old @outbox).received + [message]
+  claim every at, guide in old @guides { @guides.get(at)?.refreshed_at == guide.refreshed_at }
   claim keeps_cancellations(old @exits, @exits) and keeps_openings(old @exits, @exits)
   claim if message.body is :arrivals(_, _) { @is_overtaken(message) }
   claim if (old self).is_overtaken(message) { @guides == old @guides }
@@ -197,6 +233,9 @@ fn Guide.hear_table(edit self, exits: [Exit], neighbor: Size, serial: Int, arriv
 pub fn Junction.tick(edit self, now: Int) -> List<Message> {
   require now >= 0
   claim identical(@exits, old @exits)
+  claim @number == old @number and @city == old @city
+  claim @outbox.received == (old @outbox).received and @outbox.sent == (old @outbox).sent + result
+  claim if (old self).is_good_from(now) { @is_good_from(now) }
   claim every guide in @guides { not guide.is_stale }
 
   for at, edit guide in @guides {

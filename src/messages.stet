@@ -54,7 +54,9 @@ pub type Outbox {
 
   claim every each in @unanswered { @has_posted(each.message) }
   claim every message in @receipts { message.from == @owner and @is_earned_receipt(message) }
-  claim every message in @sent { @has_posted(message) or @is_earned_receipt(message) }
+  claim every message in @sent {
+    message.from == @owner and (@has_posted(message) or @is_earned_receipt(message))
+  }
 
   // It never gives up on a message, unless there's a later one on the same subject.
   claim every at, message in @posted {

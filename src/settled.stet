@@ -1,12 +1,15 @@
 // The proof that settled signs are exact, in a city of any shape.
-part proofs/settled
+part proofs/delivery, proofs/settled
 
 import ./advice { advise }
 import ./arrivals { Hop, Table, leaving_later_is_never_earlier, passes }
 import ./bridge { Bridge }
 import ./city { City, Road }
 import ./junction { Junction }
+import ./knowledge { known_opening, newest_table, notice_in }
+import ./messages { Message, Node, Outbox, Subject, last_about, last_word_is_answered }
 import ./routing { Exit, is_best }
+import ./simulation { Simulation }
 import ./times { end_of_time }
 
 // Every node's state, and one of the destinations, which has the position `guide`.
@@ -72,6 +75,28 @@ spec fn World.is_caught_up(self, number: Int) -> Bool {
 spec fn World.knows_openings(self, exit: Exit) -> Bool {
   bridge = @bridges.get(exit.road.bridge else -1) else return exit.schedule.openings.size == 0
   exit.schedule.openings == bridge.schedule.openings
+}
+
+pub spec fn world_of(simulation: Simulation, guide: Int) -> World {
+  World {
+    city: simulation.city,
+    bridges: simulation.bridges,
+    junctions: simulation.junctions,
+    guide,
+    now: simulation.now(),
+  }
+}
+
+// What the report calls settled is what the proofs below suppose, whatever the network has done.
+pub proof fn acknowledged_means_settled(simulation: Simulation, guide: Int) {
+  require simulation.is_settled(), 0 <= guide < simulation.city.destinations.size
+  claim world_of(simulation, guide).is_settled()
+
+  prove every number in 0..simulation.junctions.size {
+    world_of(simulation, guide).is_caught_up(number)
+  } by {
+    junction_is_caught_up(simulation, guide, number)
+  }
 }
 
 // No route at all, even one with loops, beats a settled sign. If there is one, the sign has one

@@ -3,8 +3,8 @@ import ./model { quiet_time, random_faults, random_scenario }
 import ./simulation { Simulation }
 
 // Runs a random day until the first second from `earliest` on in which the simulation says that
-// news has settled. The proofs would say nothing about the program if their premise didn't hold
-// then.
+// news has settled. acknowledged_means_settled proves the premise for such a second, and this shows
+// that one comes.
 fn settled_day(seed: u32, earliest: u8) -> (City, Simulation, Int) {
   tested claim every guide in 0..result.0.destinations.size {
     World {

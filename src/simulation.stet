@@ -1,7 +1,8 @@
 // Runs every bridge and junction of a scenario, a second at a time, on the simulated network.
 import ./bridge { Bridge }
+import ./city { City }
 import ./junction { Junction }
-import ./messages { Message }
+import ./messages { Message, Outbox }
 import ./network { Faults, Network }
 import ./scenario { Event, Scenario }
 
@@ -12,10 +13,45 @@ pub type Simulation {
   events: List<Event>,
   next_event: Size = 0,
   next_second: Size = 0,
+  pub readonly city: ProofOnly<City>,
 }
+  claim @city.is_well_formed()
+  claim @junctions.size == @city.junctions.size and @bridges.size == @city.bridges.size
+  claim every number, junction in @junctions {
+    junction.number == number and junction.city == @city and junction.is_good_from(@now())
+  }
+
+  claim every number, bridge in @bridges {
+    bridge.outbox.owner == :bridge(number)
+      and every road in @city.roads { road.bridge != number or bridge.listeners.has(road.from) }
+  }
+
+  // A node receives only what another node has sent to it.
+  claim every message in @network.accepted { was_sent(message, @junctions, @bridges) }
+  claim every junction in @junctions { has_own_mail(junction.outbox, @junctions, @bridges) }
+  claim every bridge in @bridges { has_own_mail(bridge.outbox, @junctions, @bridges) }
+
+pub spec fn was_sent(message: Message, junctions: [Junction], bridges: [Bridge]) -> Bool {
+  match message.from {
+    :junction(number) => number < junctions.size and junctions[number].outbox.sent.has(message)
+    :bridge(number) => number < bridges.size and bridges[number].outbox.sent.has(message)
+  }
+}
+
+pub spec fn has_own_mail(outbox: Outbox, junctions: [Junction], bridges: [Bridge]) -> Bool {
+  every message in outbox.received {
+    message.to == outbox.owner and was_sent(message, junctions, bridges)
+  }
+}
+
+// The last second that has been run, or midnight at first.
+pub fn Simulation.now(self) -> Int { max(@next_second - 1, 0) }
 
 // The junctions start with empty tables.
 pub fn Simulation.new(scenario: Scenario, faults: Faults) -> Simulation {
+  require scenario.city.is_well_formed()
+  claim result.city == scenario.city
+
   city = scenario.city
   Simulation {
     junctions: List.filled_by(city.junctions.size, number => Junction.new(number, city)),
@@ -25,6 +61,7 @@ pub fn Simulation.new(scenario: Scenario, faults: Faults) -> Simulation {
     ),
     network: Network.new(faults, scenario.outages),
     events: scenario.events,
+    city: proof_only(city),
   }
 }
 
@@ -40,10 +77,10 @@ pub fn Simulation.warm_up(edit self) {
 pub fn Simulation.run_through(edit self, time: Int) {
   while @next_second <= time {
     now = @next_second
+    @next_second += 1
     @give_orders(now)
     for message in @network.deliver(now) { @hand_over(message) }
     for message in @tick_all() { @network.send(message, now) }
-    @next_second += 1
   }
 }
 
@@ -63,6 +100,11 @@ fn Simulation.give_orders(edit self, now: Int) {
 }
 
 fn Simulation.hand_over(edit self, message: Message) {
+  proved require was_sent(message, @junctions, @bridges)
+  claim every other: Message {
+    was_sent(other, @junctions, @bridges) == was_sent(other, old @junctions, old @bridges)
+  }
+
   match message.to {
     :junction(number) => @junctions[number].receive(message)
     :bridge(number) => @bridges[number].receive(message)
@@ -70,8 +112,11 @@ fn Simulation.hand_over(edit self, message: Message) {
 }
 
 fn Simulation.tick_all(edit self) -> List<Message> {
+  claim every message in result { was_sent(message, @junctions, @bridges) }
+
+  now = @now()
   var messages = List<Message>()
-  for edit bridge in @bridges { messages.append(bridge.tick(@next_second)) }
-  for edit junction in @junctions { messages.append(junction.tick(@next_second)) }
+  for edit bridge in @bridges { messages.append(bridge.tick(now)) }
+  for edit junction in @junctions { messages.append(junction.tick(now)) }
   messages
 }
