@@ -4,7 +4,7 @@ import ./times { Seconds }
 // One direction of a street. A driver reaches its bridge after `approach` seconds, and the far
 // junction `beyond` seconds after getting across.
 pub data Road { from: Size, to: Size, approach: Seconds, beyond: Seconds = 0, bridge: Size? = none }
-  where approach + beyond >= 1
+  where approach + beyond >= 1 and from != to
 
 pub fn Road.seconds(self) -> Int { @approach + @beyond }
 

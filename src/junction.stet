@@ -1,11 +1,14 @@
 // The rules that a junction follows. It knows only its own roads, and what it's told by their
 // bridges and by the junctions at their far ends.
-import ./arrivals { Table }
+part proofs/junction
+
+import ./arrivals { Hop, Table, passes }
 import ./city { City }
 import ./knowledge { known_opening, newest_table }
 import ./messages { Message, Node, Outbox, last_about }
 import ./openings { Opening, Schedule, combined }
-import ./routing { Exit, build_table, is_best_table }
+import ./routes { has_simple_routes, is_simple_route }
+import ./routing { Exit, build_table, is_best_table, is_made_from }
 
 // What a junction keeps for one destination.
 pub data Guide {
@@ -72,6 +75,20 @@ pub type Junction {
   claim every exit in @exits { knows_openings(exit, @outbox.received) }
   claim every at, guide in @guides { guide.holds_newest(at, @number, @exits, @outbox.received) }
   claim every at, guide in @guides { guide.is_published(at, @feeders, @outbox.posted) }
+
+  // Every route that it shows, sends or has been sent is real and has no circle.
+  claim every guide in @guides {
+    has_simple_routes(@city, @number, guide.arrivals, guide.destination)
+  }
+
+  claim every message in @outbox.posted { carries_simple_routes(@city, message) }
+  claim every message in @outbox.received { carries_simple_routes(@city, message) }
+
+pub spec fn carries_simple_routes(city: City, message: Message) -> Bool {
+  :junction(sender) = message.from else return true
+  :arrivals(guide, arrivals) = message.body else return true
+  city.destinations.get(guide) is some(end) and has_simple_routes(city, sender, arrivals, end)
+}
 
 // They're all the roads out of the junction, in the order of the file.
 pub spec fn are_exits_of(exits: [Exit], junction: Size, city: City) -> Bool {
@@ -156,6 +173,7 @@ pub fn Junction.new(number: Size, city: City) -> Junction {
 }
 
 pub fn Junction.receive(edit self, message: Message) {
+  proved require carries_simple_routes(@city, message)
   claim @number == old @number and @city == old @city and @outbox.sent == (old @outbox).sent
   claim @outbox.received == (old @outbox).received + [message]
   claim every at, guide in old @guides { @guides.get(at)?.refreshed_at == guide.refreshed_at }
@@ -246,6 +264,13 @@ pub fn Junction.tick(edit self, now: Int) -> List<Message> {
       each.holds_newest(other, @number, @exits, @outbox.received)
     }
 
+    invariant every each in @guides {
+      has_simple_routes(@city, @number, each.arrivals, each.destination)
+    }
+
+    invariant every message in @outbox.posted { carries_simple_routes(@city, message) }
+
+    proof new_routes_are_simple(@city, @number, @exits, guide, at, @outbox.received)
     if guide.is_stale and guide.refresh(@number, @exits, now) {
       publish(edit @outbox, @feeders, at, guide.arrivals, now)
     }
@@ -259,6 +284,7 @@ fn publish(edit outbox: Outbox, feeders: [Size], guide: Size, arrivals: Table, n
   claim outbox.sent == (old outbox).sent and outbox.received == (old outbox).received
   claim every feeder in feeders { was_told(outbox.posted, feeder, guide, arrivals) }
   claim keeps_other_guides((old outbox).posted, outbox.posted, guide)
+  claim adds_only((old outbox).posted, outbox.posted, guide, arrivals)
 
   frozen = Frozen.of(arrivals)
   for done, feeder in feeders {
@@ -266,16 +292,9 @@ fn publish(edit outbox: Outbox, feeders: [Size], guide: Size, arrivals: Table, n
     invariant outbox.sent == (old outbox).sent and outbox.received == (old outbox).received
     invariant every told in feeders[..done] { was_told(outbox.posted, told, guide, arrivals) }
     invariant keeps_other_guides((old outbox).posted, outbox.posted, guide)
+    invariant adds_only((old outbox).posted, outbox.posted, guide, arrivals)
 
     outbox.post(:junction(feeder), :arrivals(guide, frozen), now)
-  }
-}
-
-spec fn keeps_other_guides(before: [Message], after: [Message], guide: Size) -> Bool {
-  every other: Size {
-    other == guide or every to: Node {
-      last_about(after, to, :guide(other)) == last_about(before, to, :guide(other))
-    }
   }
 }
 
@@ -284,6 +303,15 @@ fn Guide.refresh(edit self, junction: Size, exits: [Exit], now: Int) -> Bool {
   require now >= 0
   claim not @is_stale and @is_current(junction, exits)
   claim result or @arrivals == old @arrivals
+  claim if result {
+    every row in @arrivals.rows {
+      if @destination == junction {
+        row.route.size == 0
+      } else {
+        is_made_from(row.route, exits, @onward)
+      }
+    }
+  }
 
   fresh = if @destination == junction {
     Table.at_destination().starting_at(now)

@@ -40,10 +40,18 @@ pub spec fn is_best_table(arrivals: Table, exits: [Exit], onward: [Table], now: 
   }
 }
 
+// The route is an exit, followed by one of the routes in the table at its far end.
+pub spec fn is_made_from(route: [Hop], exits: [Exit], onward: [Table]) -> Bool {
+  onward.size == exits.size and any at in 0..exits.size {
+    any row in onward[at].rows { route == [exits[at].hop()] + row.route }
+  }
+}
+
 // The table for departures from `now` on. `onward` has the table at the far end of each exit.
 pub fn build_table(exits: [Exit], onward: [Table], now: Int) -> Table {
   require onward.size == exits.size, now >= 0
   claim is_best_table(result, exits, onward, now)
+  claim every row in result.rows { is_made_from(row.route, exits, onward) }
 
   var arrivals = Table.new(), departure = now
   loop {
@@ -53,6 +61,7 @@ pub fn build_table(exits: [Exit], onward: [Table], now: Int) -> Table {
       departure == now
     }
 
+    invariant every above in arrivals.rows { is_made_from(above.route, exits, onward) }
     invariant every time in now..departure {
       is_best(exits, onward, time, arrivals.arrival(time), arrivals.route(time))
     }
@@ -68,6 +77,7 @@ pub fn build_table(exits: [Exit], onward: [Table], now: Int) -> Table {
 fn next_row(exits: [Exit], onward: [Table], departure: Int) -> Row? {
   proved require onward.size == exits.size and departure >= 0
   claim if result is some(row) { row.first == departure and is_sound(row) }
+  claim if result is some(row) { is_made_from(row.route, exits, onward) }
   claim if result is some(row) {
     every time in departure..row.last + 1 {
       is_best(exits, onward, time, max(time + row.driving, row.earliest), row.route)

@@ -1,4 +1,5 @@
 // Runs every bridge and junction of a scenario, a second at a time, on the simulated network.
+import ./advice { Advice, advise }
 import ./bridge { Bridge }
 import ./city { City }
 import ./junction { Junction }
@@ -75,6 +76,8 @@ pub fn Simulation.warm_up(edit self) {
 
 // Runs each second that hasn't been run yet, up to and including `time`.
 pub fn Simulation.run_through(edit self, time: Int) {
+  claim @now() == max((old self).now(), time) and @city == old @city
+
   while @next_second <= time {
     now = @next_second
     @next_second += 1
@@ -87,6 +90,11 @@ pub fn Simulation.run_through(edit self, time: Int) {
 // Whether all news so far has been acknowledged and worked in. Old copies may still be in flight.
 pub fn Simulation.is_settled(self) -> Bool {
   @bridges.all(bridge => bridge.is_settled()) and @junctions.all(junction => junction.is_settled())
+}
+
+// What a junction's sign says now, for the destination that has the position `guide`.
+pub fn Simulation.read_sign(self, junction: Size, guide: Size) -> Advice? {
+  advise(@junctions[junction].guides[guide].arrivals, @now())
 }
 
 fn Simulation.give_orders(edit self, now: Int) {

@@ -1,5 +1,5 @@
 // Watches the signs through a simulated day, and records how their advice compares.
-import ./advice { Advice, advise }
+import ./advice { Advice }
 import ./network { Faults, Traffic }
 import ./referee { Finding, Grade, Journey, Referee }
 import ./scenario { Scenario }
@@ -66,7 +66,7 @@ fn Survey.read_signs(
   is_settled: Bool,
 ) {
   for edit log in @logs {
-    advice = advise(simulation.junctions[log.journey.from].guides[log.journey.guide].arrivals, now)
+    advice = simulation.read_sign(log.journey.from, log.journey.guide)
     finding = referee.judge(simulation.bridges, log.journey, now, advice)
 
     edit tally = @tallies[Int(finding.grade)]

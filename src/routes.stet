@@ -1,0 +1,18 @@
+// What it means for a route to be a real one, with no circle in it.
+import ./arrivals { Hop, Table, passes }
+import ./city { City }
+
+// Each road is on the map and begins where the last one ended, and none leads back to a junction
+// that the driver has left.
+pub spec fn is_simple_route(city: City, start: Int, route: [Hop], end: Int) -> Bool {
+  hop = route.first() else return start == end
+  road = city.roads.get(hop.road) else return false
+  road.from == start
+    and road.to == hop.to
+    and not passes(route, start)
+    and is_simple_route(city, hop.to, route[1..], end)
+}
+
+pub spec fn has_simple_routes(city: City, start: Int, arrivals: Table, end: Int) -> Bool {
+  every row in arrivals.rows { is_simple_route(city, start, row.route, end) }
+}
