@@ -11,7 +11,9 @@ pub data Advice { verdict: Verdict, route: List<Hop>, driving: Int, arrival: Int
 pub fn advise(arrivals: Table, now: Int) -> Advice? {
   claim (result is none) == (arrivals.arrival(now) > end_of_time)
   claim if result is some(advice) {
-    advice.arrival == arrivals.arrival(now) and advice.route == arrivals.route(now)
+    advice.arrival == arrivals.arrival(now)
+      and advice.route == arrivals.route(now)
+      and advice.driving == arrivals.driving(now)
   }
 
   row = try arrivals.row_for(now)

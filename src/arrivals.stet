@@ -58,8 +58,15 @@ pub spec fn Table.route(self, departure: Int) -> [Hop] {
   @rows[at].route
 }
 
+pub spec fn Table.driving(self, departure: Int) -> Int {
+  at = @position(departure) else return 0
+  @rows[at].driving
+}
+
 pub spec fn Table.has_arrived(self, now: Int) -> Bool {
-  every time in now..end_of_time + 1 { @arrival(time) == time and @route(time).size == 0 }
+  every time in now..end_of_time + 1 {
+    @arrival(time) == time and @route(time).size == 0 and @driving(time) == 0
+  }
 }
 
 pub proof fn leaving_later_is_never_earlier(arrivals: Table, early: Int, late: Int) {
@@ -81,12 +88,16 @@ pub fn Table.add(edit self, take row: Row) {
   proved require if @rows.last() is some(above) { comes_before(above, row) }
   claim @rows.last() is some(added) and added.last == row.last
   claim every time in row.first..row.last + 1 {
-    @arrival(time) == max(time + row.driving, row.earliest) and @route(time) == row.route
+    @arrival(time) == max(time + row.driving, row.earliest)
+      and @route(time) == row.route
+      and @driving(time) == row.driving
   }
 
   claim if (old @rows).last() is some(above) {
     every time in 0..above.last + 1 {
-      @arrival(time) == (old self).arrival(time) and @route(time) == (old self).route(time)
+      @arrival(time) == (old self).arrival(time)
+        and @route(time) == (old self).route(time)
+        and @driving(time) == (old self).driving(time)
     }
   }
 
@@ -121,7 +132,9 @@ pub fn Table.avoiding(self, junction: Int) -> Table {
 // The same table without the departures before `now`.
 pub fn Table.starting_at(self, now: Int) -> Table {
   claim every time in now..end_of_time + 1 {
-    result.arrival(time) == @arrival(time) and result.route(time) == @route(time)
+    result.arrival(time) == @arrival(time)
+      and result.route(time) == @route(time)
+      and result.driving(time) == @driving(time)
   }
 
   var rows = copy @rows[@rows.partition_point(row => row.last < now)..]

@@ -17,13 +17,32 @@ pub spec fn Exit.far_end(self, departure: Int) -> Int {
 
 pub spec fn Exit.hop(self) -> Hop { Hop { road: @number, to: @road.to } }
 
-// No exit gets a driver there before `arrival`. If there's a route at all, it's to take an exit
-// that arrives just then, and to go on as the table at its far end says.
+pub spec fn Exit.driving(self, onward: Table, departure: Int) -> Int {
+  @road.seconds() + onward.driving(@far_end(departure))
+}
+
+// Any exit that arrives in the same second has more driving, or as much and comes later.
+pub spec fn wins_ties(exits: [Exit], onward: [Table], departure: Int, at: Int) -> Bool {
+  require 0 <= at < exits.size == onward.size
+
+  arrival = onward[at].arrival(exits[at].far_end(departure))
+  driving = exits[at].driving(onward[at], departure)
+  every other in 0..exits.size {
+    if onward[other].arrival(exits[other].far_end(departure)) == arrival {
+      driving < exits[other].driving(onward[other], departure)
+        or (driving == exits[other].driving(onward[other], departure) and at <= other)
+    }
+  }
+}
+
+// No exit gets a driver there before `arrival`. If there's a route at all, it's to take the exit
+// that wins among those that arrive just then, and to go on as the table at its far end says.
 pub spec fn is_best(
   exits: [Exit],
   onward: [Table],
   departure: Int,
   arrival: Int,
+  driving: Int,
   route: [Hop],
 ) -> Bool {
   onward.size == exits.size
@@ -31,12 +50,21 @@ pub spec fn is_best(
     and (arrival > end_of_time or any at in 0..exits.size {
       arrival == onward[at].arrival(exits[at].far_end(departure))
         and route == [exits[at].hop()] + onward[at].route(exits[at].far_end(departure))
+        and driving == exits[at].driving(onward[at], departure)
+        and wins_ties(exits, onward, departure, at)
     })
 }
 
 pub spec fn is_best_table(arrivals: Table, exits: [Exit], onward: [Table], now: Int) -> Bool {
   every time in now..end_of_time + 1 {
-    is_best(exits, onward, time, arrivals.arrival(time), arrivals.route(time))
+    is_best(
+      exits,
+      onward,
+      time,
+      arrivals.arrival(time),
+      arrivals.driving(time),
+      arrivals.route(time),
+    )
   }
 }
 
@@ -63,7 +91,14 @@ pub fn build_table(exits: [Exit], onward: [Table], now: Int) -> Table {
 
     invariant every above in arrivals.rows { is_made_from(above.route, exits, onward) }
     invariant every time in now..departure {
-      is_best(exits, onward, time, arrivals.arrival(time), arrivals.route(time))
+      is_best(
+        exits,
+        onward,
+        time,
+        arrivals.arrival(time),
+        arrivals.driving(time),
+        arrivals.route(time),
+      )
     }
 
     row = next_row(exits, onward, departure) else return arrivals
@@ -80,7 +115,7 @@ fn next_row(exits: [Exit], onward: [Table], departure: Int) -> Row? {
   claim if result is some(row) { is_made_from(row.route, exits, onward) }
   claim if result is some(row) {
     every time in departure..row.last + 1 {
-      is_best(exits, onward, time, max(time + row.driving, row.earliest), row.route)
+      is_best(exits, onward, time, max(time + row.driving, row.earliest), row.driving, row.route)
     }
   }
 
@@ -119,6 +154,8 @@ fn next_row(exits: [Exit], onward: [Table], departure: Int) -> Row? {
     }
   }
 
+  prove every time in departure..last + 1 { wins_ties(exits, onward, time, best.exit) }
+
   exit = exits[best.exit]
   var route: List<Hop> = [Hop { road: exit.number, to: exit.road.to }]
   route.extend(best.onward)
@@ -135,6 +172,7 @@ spec fn is_offer(offer: Offer, exits: [Exit], onward: [Table], departure: Int) -
       onward[offer.exit].arrival(exits[offer.exit].far_end(time))
           == max(time + offer.driving, offer.earliest)
         and onward[offer.exit].route(exits[offer.exit].far_end(time)) == offer.onward
+        and exits[offer.exit].driving(onward[offer.exit], time) == offer.driving
     }
 }
 

@@ -1,5 +1,5 @@
 // The proof that settled signs are exact, in a city of any shape.
-part proofs/delivery, proofs/settled
+part proofs/delivery, proofs/settled, proofs/ties
 
 import ./advice { advise }
 import ./arrivals { Hop, Table, leaving_later_is_never_earlier, passes }
@@ -8,7 +8,7 @@ import ./city { City, Road }
 import ./junction { Junction }
 import ./knowledge { known_opening, newest_table, notice_in }
 import ./messages { Message, Node, Outbox, Subject, last_about, last_word_is_answered }
-import ./routing { Exit, is_best }
+import ./routing { Exit, is_best, wins_ties }
 import ./simulation { Simulation }
 import ./times { end_of_time }
 
@@ -28,6 +28,27 @@ pub spec fn World.drive(self, route: [Hop], departure: Int) -> Int {
   hop = route.first() else return departure
   road = @city.roads.get(hop.road) else return departure
   @drive(route[1..], @far_end(road, departure))
+}
+
+// How long the route takes with no waits.
+pub spec fn length(city: City, route: [Hop]) -> Int {
+  claim result >= 0
+
+  hop = route.first() else return 0
+  road = city.roads.get(hop.road) else return 0
+  road.approach + road.beyond + length(city, route[1..])
+}
+
+// Where the routes part, `route` takes the road that's earlier in the file.
+pub spec fn is_listed_first(route: [Hop], other: [Hop]) -> Bool {
+  hop = route.first() else return true
+  rival = other.first() else return false
+  hop.road < rival.road or (hop.road == rival.road and is_listed_first(route[1..], other[1..]))
+}
+
+pub spec fn wins_tie(city: City, route: [Hop], other: [Hop]) -> Bool {
+  length(city, route) < length(city, other)
+    or (length(city, route) == length(city, other) and is_listed_first(route, other))
 }
 
 pub spec fn World.leads_there(self, start: Int, route: [Hop]) -> Bool {
@@ -116,10 +137,27 @@ pub proof fn the_sign_keeps_its_word(world: World, start: Int, departure: Int) {
   claim if advise(world.table_at(start), departure) is some(advice) {
     world.leads_there(start, advice.route)
       and world.drive(advice.route, departure) == advice.arrival
+      and length(world.city, advice.route) == advice.driving
   }
 
   if world.table_at(start).arrival(departure) <= end_of_time {
     route_is_real(world, start, departure)
     table_is_earliest(world, start, departure, world.table_at(start).route(departure))
+  }
+}
+
+// Of the routes that arrive in the same second, a settled sign has the one with the least driving,
+// and of those, the one whose streets come first in the file.
+pub proof fn the_sign_wins_ties(world: World, start: Int, departure: Int, route: [Hop]) {
+  require world.is_settled(), world.has_table(start), world.now <= departure <= end_of_time
+  require world.leads_there(start, route)
+  claim if advise(world.table_at(start), departure) is some(advice)
+      and advice.arrival == world.drive(route, departure) {
+    wins_tie(world.city, advice.route, route)
+  }
+
+  if world.table_at(start).arrival(departure) == world.drive(route, departure) <= end_of_time {
+    route_is_real(world, start, departure)
+    table_wins_ties(world, start, departure, route)
   }
 }

@@ -56,6 +56,8 @@ spec fn World.is_first_step(self, start: Int, departure: Int, step: Step) -> Boo
     and step.resumes >= @far_end(step.road, departure) >= departure
     and @table_at(start).arrival(departure) == @table_at(step.hop.to).arrival(step.resumes)
     and @table_at(start).route(departure) == [step.hop] + @table_at(step.hop.to).route(step.resumes)
+    and @table_at(start).driving(departure)
+      == step.road.seconds() + @table_at(step.hop.to).driving(step.resumes)
 }
 
 spec fn first_step(world: World, start: Int, departure: Int) -> Step {
@@ -70,10 +72,12 @@ spec fn first_step(world: World, start: Int, departure: Int) -> Step {
   guide = world.junctions[start].guides[world.guide]
   arrival = guide.arrivals.arrival(departure)
   route = guide.arrivals.route(departure)
-  prove is_best(exits, guide.onward, departure, arrival, route)
+  driving = guide.arrivals.driving(departure)
+  prove is_best(exits, guide.onward, departure, arrival, driving, route)
   at = range_list(0, exits.size).first_where(at => {
     arrival == guide.onward[at].arrival(exits[at].far_end(departure))
       and route == [exits[at].hop()] + guide.onward[at].route(exits[at].far_end(departure))
+      and driving == exits[at].driving(guide.onward[at], departure)
   }) else 0
 
   there = exits[at].far_end(departure)
@@ -87,6 +91,8 @@ proof fn route_is_real(world: World, start: Int, departure: Int) {
   require world.table_at(start).arrival(departure) <= end_of_time
   decreases world.table_at(start).route(departure).size
   claim world.leads_there(start, world.table_at(start).route(departure))
+  claim length(world.city, world.table_at(start).route(departure))
+    == world.table_at(start).driving(departure)
   claim world.drive(world.table_at(start).route(departure), departure)
     <= world.table_at(start).arrival(departure)
 
@@ -139,9 +145,12 @@ proof fn usable_row_is_real(part: Table, whole: Table, junction: Int, departure:
   require part.is_usable_part(whole, junction), part.arrival(departure) <= end_of_time
   claim part.arrival(departure) == whole.arrival(resumes(part, departure))
   claim part.route(departure) == whole.route(resumes(part, departure))
+  claim part.driving(departure) == whole.driving(resumes(part, departure))
 }
 
 proof fn usable_row_is_kept(part: Table, whole: Table, junction: Int, departure: Int) {
   require part.is_usable_part(whole, junction), not passes(whole.route(departure), junction)
-  claim part.arrival(departure) <= whole.arrival(departure)
+  claim part.arrival(departure) == whole.arrival(departure)
+  claim part.route(departure) == whole.route(departure)
+  claim part.driving(departure) == whole.driving(departure)
 }
