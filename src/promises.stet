@@ -1,9 +1,11 @@
 // What a driver can rely on. These are about the calls that the report makes, Simulation.read_sign
 // and Simulation.is_settled, in any state that a simulation can be in.
+import ./advice { advise }
 import ./arrivals { Hop }
 import ./routes { is_simple_route }
 import ./settled {
-  World, acknowledged_means_settled, nothing_beats_the_sign, the_sign_keeps_its_word, world_of,
+  World, acknowledged_means_settled, news_spares_the_undelayed, nothing_beats_the_sign,
+  the_sign_wins_ties, wins_tie, length, the_sign_keeps_its_word, world_of,
 }
 import ./simulation { Simulation }
 import ./times { end_of_time }
@@ -25,6 +27,7 @@ pub proof fn settled_signs_are_exact(
 
   claim if simulation.read_sign(start, guide) is some(advice) {
     world.drive(advice.route, world.now) == advice.arrival
+      and length(world.city, advice.route) == advice.driving
   }
 
   claim if world.leads_there(start, other) and world.drive(other, world.now) <= end_of_time {
@@ -37,6 +40,55 @@ pub proof fn settled_signs_are_exact(
   if world.leads_there(start, other) and world.drive(other, world.now) <= end_of_time {
     nothing_beats_the_sign(world, start, world.now, other)
   }
+}
+
+// A tie goes to less driving, and then to the street that's first in the file.
+pub proof fn settled_signs_win_ties(
+  simulation: Simulation,
+  start: Size,
+  guide: Size,
+  other: [Hop],
+) {
+  require simulation.is_settled(), has_sign(simulation, start, guide)
+
+  spec world = world_of(simulation, guide)
+
+  require world.leads_there(start, other)
+
+  claim if simulation.read_sign(start, guide) is some(advice)
+      and advice.arrival == world.drive(other, world.now) {
+    wins_tie(world.city, advice.route, other)
+  }
+
+  acknowledged_means_settled(simulation, guide)
+  the_sign_wins_ties(world, start, world.now, other)
+}
+
+// Once any amount of news has settled, the sign gives the route that it would have given without
+// that news, unless the news delays that route or has lifted a delay from the new one.
+pub proof fn settled_news_spares_the_undelayed(
+  earlier: Simulation,
+  later: Simulation,
+  start: Size,
+  guide: Size,
+) {
+  require earlier.is_settled(), later.is_settled(), has_sign(later, start, guide)
+  require earlier.city == later.city, earlier.now() <= later.now()
+
+  spec before = world_of(earlier, guide)
+  spec after = world_of(later, guide)
+  spec now = later.now()
+
+  claim if advise(earlier.junctions[start].guides[guide].arrivals, now) is some(was)
+      and after.drive(was.route, now) <= before.drive(was.route, now) {
+    later.read_sign(start, guide) is some(advice)
+      and (advice.route == was.route
+        or after.drive(advice.route, now) < before.drive(advice.route, now))
+  }
+
+  acknowledged_means_settled(earlier, guide)
+  acknowledged_means_settled(later, guide)
+  news_spares_the_undelayed(before, after, start, now)
 }
 
 // Even while news is spreading, a sign's route leads there by real roads, and passes no junction

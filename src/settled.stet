@@ -161,3 +161,37 @@ pub proof fn the_sign_wins_ties(world: World, start: Int, departure: Int, route:
     table_wins_ties(world, start, departure, route)
   }
 }
+
+// Between any two settled moments in one city, a departure's directions differ only if the old
+// route has become slower, or the new one has become faster.
+pub proof fn news_spares_the_undelayed(before: World, after: World, start: Int, departure: Int) {
+  require before.is_settled(), before.has_table(start), before.now <= departure <= end_of_time
+  require after.is_settled(), after.has_table(start), after.now <= departure
+  require before.city == after.city, before.guide == after.guide
+  claim if advise(before.table_at(start), departure) is some(was)
+      and after.drive(was.route, departure) <= before.drive(was.route, departure) {
+    advise(after.table_at(start), departure) is some(advice)
+      and (advice.route == was.route
+        or after.drive(advice.route, departure) < before.drive(advice.route, departure))
+  }
+
+  was = before.table_at(start).route(departure)
+  if before.table_at(start).arrival(departure) <= end_of_time
+      and after.drive(was, departure) <= before.drive(was, departure) {
+    route_is_real(before, start, departure)
+    same_map_same_routes(before, after, start, was)
+    table_is_earliest(after, start, departure, was)
+
+    route = after.table_at(start).route(departure)
+    route_is_real(after, start, departure)
+    same_map_same_routes(after, before, start, route)
+    if after.drive(route, departure) >= before.drive(route, departure) {
+      // All four arrivals are the same, so each route has won a tie with the other.
+      table_is_earliest(after, start, departure, route)
+      table_is_earliest(before, start, departure, route)
+      table_wins_ties(before, start, departure, route)
+      table_wins_ties(after, start, departure, was)
+      one_route_is_first(after, start, route, was)
+    }
+  }
+}

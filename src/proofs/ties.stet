@@ -95,3 +95,18 @@ spec fn rest_from(
   proof driving_later_is_never_earlier(world, route[1..], early, there)
   route[1..]
 }
+
+proof fn same_map_same_routes(world: World, other: World, start: Int, route: [Hop]) {
+  require world.city == other.city, world.guide == other.guide, world.leads_there(start, route)
+  claim other.leads_there(start, route)
+
+  if route.first() is some(hop) { same_map_same_routes(world, other, hop.to, route[1..]) }
+}
+
+proof fn one_route_is_first(world: World, start: Int, a: [Hop], b: [Hop]) {
+  require world.leads_there(start, a), world.leads_there(start, b)
+  require is_listed_first(a, b), is_listed_first(b, a)
+  claim a == b
+
+  if a.first() is some(hop) { one_route_is_first(world, hop.to, a[1..], b[1..]) }
+}
