@@ -16,6 +16,15 @@ pub fn advise(arrivals: Table, now: Int) -> Advice? {
       and advice.driving == arrivals.driving(now)
   }
 
+  // Even while news is spreading, the word agrees with the times that are shown beside it.
+  claim if result is some(advice) {
+    arrivals.rows.last() is some(last) and match advice.verdict {
+      :clear => advice.driving <= last.driving and advice.arrival == now + advice.driving
+      :wait => advice.driving <= last.driving and advice.arrival > now + advice.driving
+      :detour => advice.driving > last.driving
+    }
+  }
+
   row = try arrivals.row_for(now)
   arrival = row.arrival(now)
 

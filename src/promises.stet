@@ -5,10 +5,10 @@ import ./arrivals { Hop }
 import ./routes { is_simple_route }
 import ./settled {
   World, acknowledged_means_settled, news_spares_the_undelayed, nothing_beats_the_sign,
-  the_sign_wins_ties, wins_tie, length, the_sign_keeps_its_word, world_of,
+  the_sign_wins_ties, the_word_is_right, wins_tie, length, the_sign_keeps_its_word, world_of,
 }
 import ./simulation { Simulation }
-import ./times { end_of_time }
+import ./times { clock_limit, end_of_time }
 
 pub spec fn has_sign(simulation: Simulation, start: Size, guide: Size) -> Bool {
   start < simulation.city.junctions.size and guide < simulation.city.destinations.size
@@ -62,6 +62,36 @@ pub proof fn settled_signs_win_ties(
 
   acknowledged_means_settled(simulation, guide)
   the_sign_wins_ties(world, start, world.now, other)
+}
+
+// Once news has settled, "detour" means that there's a shorter route. "Clear" and "wait" mean that
+// there's none, and that the driver won't or will be held up at a bridge.
+pub proof fn settled_words_are_right(
+  simulation: Simulation,
+  start: Size,
+  guide: Size,
+  other: [Hop],
+) {
+  require simulation.is_settled(), has_sign(simulation, start, guide)
+
+  spec world = world_of(simulation, guide)
+  spec usual = world.usual_route(start)
+
+  require world.leads_there(start, other), clock_limit + length(world.city, other) <= end_of_time
+
+  claim if simulation.read_sign(start, guide) is some(advice) {
+    match advice.verdict {
+      :clear => advice.driving <= length(world.city, other)
+        and world.drive(advice.route, world.now) == world.now + advice.driving
+      :wait => advice.driving <= length(world.city, other)
+        and world.drive(advice.route, world.now) > world.now + advice.driving
+      :detour => world.leads_there(start, usual) and length(world.city, usual) < advice.driving
+    }
+  }
+
+  acknowledged_means_settled(simulation, guide)
+  the_sign_keeps_its_word(world, start, world.now)
+  the_word_is_right(world, start, world.now, other)
 }
 
 // Once any amount of news has settled, the sign gives the route that it would have given without

@@ -1,7 +1,7 @@
 // The proof that settled signs are exact, in a city of any shape.
-part proofs/delivery, proofs/settled, proofs/ties
+part proofs/delivery, proofs/settled, proofs/ties, proofs/usual
 
-import ./advice { advise }
+import ./advice { Verdict, advise }
 import ./arrivals { Hop, Table, leaving_later_is_never_earlier, passes }
 import ./bridge { Bridge }
 import ./city { City, Road }
@@ -10,7 +10,7 @@ import ./knowledge { known_opening, newest_table, notice_in }
 import ./messages { Message, Node, Outbox, Subject, last_about, last_word_is_answered }
 import ./routing { Exit, is_best, wins_ties }
 import ./simulation { Simulation }
-import ./times { end_of_time }
+import ./times { clock_limit, end_of_time }
 
 // Every node's state, and one of the destinations, which has the position `guide`.
 pub spec data World { city: City, bridges: [Bridge], junctions: [Junction], guide: Int, now: Int }
@@ -160,6 +160,36 @@ pub proof fn the_sign_wins_ties(world: World, start: Int, departure: Int, route:
     route_is_real(world, start, departure)
     table_wins_ties(world, start, departure, route)
   }
+}
+
+// The route for departures after every opening.
+pub spec fn World.usual_route(self, start: Int) -> [Hop] {
+  require @has_table(start)
+
+  last = @table_at(start).rows.last() else return []
+  last.route
+}
+
+// The usual route is a real one, and none is shorter. A settled sign says "detour" just when its
+// route is longer than that, and otherwise "wait" just when a bridge holds the driver up.
+pub proof fn the_word_is_right(world: World, start: Int, departure: Int, other: [Hop]) {
+  require world.is_settled(), world.has_table(start), world.now <= departure <= end_of_time
+  require world.leads_there(start, other), clock_limit + length(world.city, other) <= end_of_time
+  claim if advise(world.table_at(start), departure) is some(advice) {
+    world.leads_there(start, world.usual_route(start))
+      and length(world.city, world.usual_route(start)) <= length(world.city, other)
+      and advice.verdict == world.word_for(advice.route, world.usual_route(start), departure)
+  }
+
+  the_sign_keeps_its_word(world, start, departure)
+  if world.table_at(start).arrival(departure) <= end_of_time {
+    usual_route_is_shortest(world, start, other)
+  }
+}
+
+pub spec fn World.word_for(self, route: [Hop], shortest: [Hop], departure: Int) -> Verdict {
+  if length(@city, route) > length(@city, shortest) { return :detour }
+  if @drive(route, departure) == departure + length(@city, route) { :clear } else { :wait }
 }
 
 // Between any two settled moments in one city, a departure's directions differ only if the old

@@ -94,6 +94,9 @@ pub fn Simulation.is_settled(self) -> Bool {
 
 // What a junction's sign says now, for the destination that has the position `guide`.
 pub fn Simulation.read_sign(self, junction: Size, guide: Size) -> Advice? {
+  require junction < @junctions.size and guide < @junctions[junction].guides.size
+  claim never panics
+
   advise(@junctions[junction].guides[guide].arrivals, @now())
 }
 
