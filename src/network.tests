@@ -37,3 +37,13 @@ test "a node that's down neither sends nor receives" {
   var network = Network.new(perfect, outages)
   expect journeys(edit network) == [(0, 1), (1, 2), (100, 101), (199, 200)]
 }
+
+test "messages that arrive in the same second come in any order" {
+  var network = Network.new(perfect, [])
+  for serial in 0..20 {
+    network.send(Message { from: :bridge(0), to: :junction(0), serial, body: :receipt }, 0)
+  }
+
+  serials = network.deliver(1).map(message => message.serial)
+  expect serials.sorted() == List.filled_by(20, serial => serial) and not serials.is_sorted()
+}

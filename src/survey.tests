@@ -62,3 +62,31 @@ test "no settled reading is ever wrong" (seed: u32) {
   survey = run(scenario, random_faults(edit rng), Window { start: 0, end: quiet_time, step: 1 })
   expect survey.broken_promises() == 0
 }
+
+// The report shows only the periods, so each has to be true of every second that it spans.
+test "a period says what the sign said in each of its seconds" (seed: u32) {
+  var rng = random.new(seed)
+  var scenario = random_scenario(edit rng)
+  scenario.signs = List.filled_by(scenario.city.junctions.size, junction => junction)
+  faults = random_faults(edit rng)
+  survey = run(scenario, faults, Window { start: 0, end: quiet_time, step: 1 })
+
+  referee = Referee.new(scenario.city)
+  var simulation = Simulation.new(scenario, faults)
+  simulation.warm_up()
+  for now in 0..quiet_time {
+    simulation.run_through(now)
+    for log in survey.logs {
+      advice = simulation.read_sign(log.journey.from, log.journey.guide)
+      finding = referee.judge(simulation.bridges, log.journey, now, advice)
+      expect log.periods.count(period => period.first <= now <= period.last) == 1
+      period = log.periods.first_where(period => period.last >= now) else continue
+      expect period.advice.map(shown => {
+        Advice { ..shown, arrival: period.fixed_arrival() else (now + shown.driving) }
+      }) == advice
+
+      expect period.finding.grade == finding.grade and period.finding.better == finding.better
+      expect period.finding.seconds >= finding.seconds
+    }
+  }
+}
