@@ -5,7 +5,7 @@ import system
 import ./network { Delay, Faults, Percent }
 import ./report { format_report }
 import ./scenario { Scenario }
-import ./survey { Window }
+import ./survey { Survey, Window }
 import ./times { Time, day, format_length, format_time, parse_length, parse_time }
 
 // Prints each road sign's advice through a day, beside the best route under full knowledge.
@@ -67,6 +67,8 @@ fn read_scenario(file: cli.FileOrDash) -> Scenario {
 }
 
 fn run(options: Options) {
+  claim if succeeds { check_promises returned _ }
+
   today = read_scenario(options.file)
   faults = Faults {
     loss: options.loss,
@@ -81,6 +83,10 @@ fn run(options: Options) {
     fail Failure { exit_code: 3, message: "the output is incomplete: {e}" }
   }
 
+  check_promises(results)
+}
+
+fn check_promises(results: Survey) {
   if results.broken_promises() > 0 {
     fail Failure {
       exit_code: 1,

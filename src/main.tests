@@ -1,5 +1,7 @@
 // These tests run the real main on a simulated machine.
 import server/scenarios { CommandResult, run_command, start_command, write_file }
+import ./referee { Grade }
+import ./survey { Tally }
 
 const lock = """
   bridge Lock Market Quay 20s 40s
@@ -73,4 +75,19 @@ test "a reader that goes away ends the tool with 141" with scenarios {
     process.close_output()
     expect process.wait_for_exit(1m) == 141
   })
+}
+
+// No real run can get here, so the tallies are made up.
+test "a wrong reading is a failure only if news had settled" {
+  grade = each(Grade.all)
+  var results = Survey { end: 1, logs: [], tallies: List.filled(Grade.all.size, Tally {}) }
+  results.tallies[Int(grade)].spreading = 1
+  expect check_promises(results) succeeds
+
+  results.tallies[Int(grade)].settled = 1
+  if grade is :exact {
+    expect check_promises(results) succeeds
+  } else {
+    expect check_promises(results) fails Failure { exit_code: 1, .. }
+  }
 }

@@ -55,6 +55,18 @@ test "signs are read only in the window" {
   expect survey.logs[0].periods.map(period => (period.first, period.last)) == [(90, 90), (190, 190)]
 }
 
+test "a wrong reading that's taken for settled counts as a broken promise" {
+  (now, grade) = each((100, Grade.slower), (290, Grade.too_hopeful))
+  scenario = parse(lock + "outage A 00:00 00:05")
+  var simulation = Simulation.new(scenario, perfect)
+  simulation.warm_up()
+  simulation.run_through(now)
+
+  var survey = run(scenario, perfect, Window { start: 0, end: 1, step: 1 })
+  survey.read_signs(simulation, Referee.new(scenario.city), now, is_settled: true)
+  expect survey.tallies[Int(grade)].settled == 1 and survey.broken_promises() == 1
+}
+
 test "no settled reading is ever wrong" (seed: u32) {
   var rng = random.new(seed)
   var scenario = random_scenario(edit rng)
