@@ -96,8 +96,6 @@ pub fn Bridge.carry_out(edit self, name: Text, order: Order, now: Int) {
   opening = decide(@schedule, name, order, now)
   _ = @schedule.learn(name, opening)
   for done, junction in @listeners {
-    invariant @outbox.owner == (old @outbox).owner
-    invariant @outbox.sent == (old @outbox).sent and @outbox.received == (old @outbox).received
     invariant every message in @outbox.posted {
       message.body is :notice(other, news) and @schedule.includes(other, news)
     }

@@ -257,9 +257,6 @@ pub fn Junction.tick(edit self, now: Int) -> List<Message> {
   claim every guide in @guides { not guide.is_stale }
 
   for at, edit guide in @guides {
-    invariant @outbox.owner == (old @outbox).owner
-    invariant @outbox.sent == (old @outbox).sent and @outbox.received == (old @outbox).received
-    invariant every other, each in @guides { each.is_published(other, @feeders, @outbox.posted) }
     invariant every other, each in @guides {
       each.holds_newest(other, @number, @exits, @outbox.received)
     }
@@ -287,13 +284,7 @@ fn publish(edit outbox: Outbox, feeders: [Size], guide: Size, arrivals: Table, n
   claim adds_only((old outbox).posted, outbox.posted, guide, arrivals)
 
   frozen = Frozen.of(arrivals)
-  for done, feeder in feeders {
-    invariant outbox.owner == (old outbox).owner
-    invariant outbox.sent == (old outbox).sent and outbox.received == (old outbox).received
-    invariant every told in feeders[..done] { was_told(outbox.posted, told, guide, arrivals) }
-    invariant keeps_other_guides((old outbox).posted, outbox.posted, guide)
-    invariant adds_only((old outbox).posted, outbox.posted, guide, arrivals)
-
+  for feeder in feeders {
     outbox.post(:junction(feeder), :arrivals(guide, frozen), now)
   }
 }

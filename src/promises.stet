@@ -38,6 +38,7 @@ pub proof fn settled_signs_are_exact(
   acknowledged_means_settled(simulation, guide)
   the_sign_keeps_its_word(world, start, world.now)
   if world.leads_there(start, other) and world.drive(other, world.now) <= end_of_time {
+    // The sign is at least as early as any route that leads there.
     nothing_beats_the_sign(world, start, world.now, other)
   }
 }

@@ -157,7 +157,6 @@ pub proof fn the_sign_wins_ties(world: World, start: Int, departure: Int, route:
   }
 
   if world.table_at(start).arrival(departure) == world.drive(route, departure) <= end_of_time {
-    route_is_real(world, start, departure)
     table_wins_ties(world, start, departure, route)
   }
 }
@@ -209,17 +208,17 @@ pub proof fn news_spares_the_undelayed(before: World, after: World, start: Int, 
   if before.table_at(start).arrival(departure) <= end_of_time
       and after.drive(was, departure) <= before.drive(was, departure) {
     route_is_real(before, start, departure)
-    same_map_same_routes(before, after, start, was)
     table_is_earliest(after, start, departure, was)
 
     route = after.table_at(start).route(departure)
     route_is_real(after, start, departure)
-    same_map_same_routes(after, before, start, route)
     if after.drive(route, departure) >= before.drive(route, departure) {
-      // All four arrivals are the same, so each route has won a tie with the other.
       table_is_earliest(after, start, departure, route)
-      table_is_earliest(before, start, departure, route)
+
+      // All four arrivals are the same, so the old route won a tie before the news.
       table_wins_ties(before, start, departure, route)
+
+      // And the new route won the same tie after it.
       table_wins_ties(after, start, departure, was)
       one_route_is_first(after, start, route, was)
     }

@@ -34,6 +34,8 @@ proof fn last_word_has_come(simulation: Simulation, from: Node, to: Node, subjec
   }
 
   sender = outbox_of(simulation, from)
+
+  // The sender's outbox is empty, so it has had a receipt.
   last_word_is_answered(sender, to, subject)
   if last_about(sender.posted, to, subject) is some(last)
       and sender.received.first_where(each => each.body is :receipt and each.serial == last.serial)
@@ -126,7 +128,5 @@ proof fn exit_is_caught_up(simulation: Simulation, guide: Size, number: Size, ex
     } by {
       opening_has_come(simulation, number, exit, name)
     }
-  } else {
-    prove every name: Text { exit.schedule.openings.get(name) is none }
   }
 }

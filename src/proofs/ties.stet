@@ -23,11 +23,9 @@ proof fn table_wins_ties(world: World, start: Int, departure: Int, route: [Hop])
       if passes(onward, start) {
         // The neighbor's route comes back here, so the rest of it is as early, and shorter.
         rest = rest_from(world, hop.to, onward, start, there, departure)
-        table_is_earliest(world, start, departure, rest)
         table_wins_ties(world, start, departure, rest)
       } else {
         table_wins_tie_with_exit(world, start, at, departure)
-        wins_tie_after_hop(world.city, hop, onward, route[1..])
       }
     }
   }
@@ -54,7 +52,6 @@ proof fn table_wins_tie_with_exit(world: World, start: Int, at: Int, departure: 
     or own.route(departure) == [exit.hop()] + whole.route(there)
     or (own.route(departure).first() is some(hop) and hop.road < exit.number)
 
-  prove world.is_caught_up(start)
   exits = world.junctions[start].exits
   onward = world.junctions[start].guides[world.guide].onward
   exit_is_true(world, exit, departure)
@@ -67,11 +64,6 @@ proof fn table_wins_tie_with_exit(world: World, start: Int, at: Int, departure: 
     own.driving(departure),
     own.route(departure),
   )
-}
-
-proof fn wins_tie_after_hop(city: City, hop: Hop, onward: [Hop], other: [Hop]) {
-  require wins_tie(city, onward, other), city.roads.get(hop.road) is not none
-  claim wins_tie(city, [hop] + onward, [hop] + other)
 }
 
 // The part of a route after `stop`, which a driver who's there by `early` can take at once.
@@ -94,13 +86,6 @@ spec fn rest_from(
 
   proof driving_later_is_never_earlier(world, route[1..], early, there)
   route[1..]
-}
-
-proof fn same_map_same_routes(world: World, other: World, start: Int, route: [Hop]) {
-  require world.city == other.city, world.guide == other.guide, world.leads_there(start, route)
-  claim other.leads_there(start, route)
-
-  if route.first() is some(hop) { same_map_same_routes(world, other, hop.to, route[1..]) }
 }
 
 proof fn one_route_is_first(world: World, start: Int, a: [Hop], b: [Hop]) {

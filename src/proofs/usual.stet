@@ -15,7 +15,6 @@ proof fn usual_route_is_shortest(world: World, start: Int, other: [Hop]) {
   claim world.leads_there(start, usual.route) and length(world.city, usual.route) == usual.driving
   claim usual.driving <= length(world.city, other)
 
-  prove arrivals.position(usual.last) == arrivals.rows.size - 1
   route_is_real(world, start, usual.last)
   waits_end_with_the_clock(world, other, usual.last + 1)
   if world.drive(other, usual.last + 1) <= end_of_time {
