@@ -277,6 +277,48 @@ test "a late table never brings a canceled opening back to a distant sign" (seed
   for story in stories { expect story is [:clear] | [:clear, :wait, :clear] }
 }
 
+// Here tables come by several ways. The cancellation follows as soon as every junction has heard of
+// the opening, while old copies are still in flight. Before then, a neighbor that hasn't heard yet
+// can bring an arrival forward and later take that back, with no cancellation at all.
+test "in any city, no arrival slips back while a cancellation spreads" (seed: u32) {
+  var rng = random.new(seed)
+  scenario = Scenario {
+    city: random_city(edit rng),
+    events: [order_at(0, :announce(3000, 3010)), order_at(10, :extend(3030))],
+  }
+
+  faults = Faults { loss: 20, duplicates: 50, max_delay: 40, seed }
+  var simulation = Simulation.new(scenario, faults)
+  simulation.warm_up()
+  usual = simulation.arrivals()
+  simulation.run_through(10)
+  while not simulation.is_settled() { simulation.run_through(simulation.now() + 1) }
+
+  simulation.events.push(order_at(simulation.now() + 1, :cancel))
+  for _ in 0..later {
+    previous = simulation.arrivals()
+    simulation.run_through(simulation.now() + 1)
+    for at, arrival in simulation.arrivals() { expect arrival <= previous[at] }
+    if simulation.is_settled() { break }
+  }
+
+  expect simulation.arrivals() == usual
+}
+
+// What each table says of a few departures around 3000. With no route, the arrival is never.
+fn Simulation.arrivals(self) -> List<Int> {
+  var all = List<Int>()
+  for junction in @junctions {
+    for guide in junction.guides {
+      for departure in 2985..3030 by 7 {
+        all.push(advise(guide.arrivals, departure)?.arrival else Int.max_value())
+      }
+    }
+  }
+
+  all
+}
+
 test "once news has settled, the copies still in flight change nothing" (seed: u32) {
   var rng = random.new(seed)
   scenario = random_scenario(edit rng)
