@@ -64,7 +64,7 @@ pub type Junction {
   pub readonly guides: List<Guide>,  // in the order of City.destinations
   pub readonly feeders: List<Size>,  // the junctions that have a road to this one
   pub readonly outbox: Outbox,
-  pub readonly city: ProofOnly<City>,
+  pub readonly city: ProofOnly<City>,  // only for proofs
 }
   claim every guide in @guides { guide.is_stale or guide.is_current(@number, @exits) }
   claim @outbox.owner == :junction(@number)
@@ -72,6 +72,8 @@ pub type Junction {
   claim every road in @city.roads { road.to != @number or @feeders.has(road.from) }
   claim @guides.size == @city.destinations.size
     and every at, guide in @guides { guide.destination == @city.destinations[at] }
+
+  // It holds the newest of all that it has received, and has passed on its own newest tables.
   claim every exit in @exits { knows_openings(exit, @outbox.received) }
   claim every at, guide in @guides { guide.holds_newest(at, @number, @exits, @outbox.received) }
   claim every at, guide in @guides { guide.is_published(at, @feeders, @outbox.posted) }
@@ -177,9 +179,13 @@ pub fn Junction.receive(edit self, message: Message) {
   claim @number == old @number and @city == old @city and @outbox.sent == (old @outbox).sent
   claim @outbox.received == (old @outbox).received + [message]
   claim every at, guide in old @guides { @guides.get(at)?.refreshed_at == guide.refreshed_at }
-  claim keeps_cancellations(old @exits, @exits) and keeps_openings(old @exits, @exits)
+
+  // A table is taken, unless it's a repeat or has been overtaken, and then it changes no guide.
   claim if message.body is :arrivals(_, _) { @is_overtaken(message) }
   claim if (old self).is_overtaken(message) { @guides == old @guides }
+
+  // No message undoes a cancellation or an extension.
+  claim keeps_cancellations(old @exits, @exits) and keeps_openings(old @exits, @exits)
   claim if message.from is :bridge(bridge) and message.body is :notice(name, :canceled) {
     every exit in @exits {
       if exit.road.bridge == bridge { exit.schedule.is_canceled(name) }
@@ -188,13 +194,11 @@ pub fn Junction.receive(edit self, message: Message) {
 
   @outbox.acknowledge(message)
   match (message.from, message.body) {
-    (:bridge(bridge), :notice(name, opening)) => if hear_notice(
-      edit @exits,
-      bridge,
-      name,
-      opening,
-    ) {
-      for edit guide in @guides { guide.is_stale = true }
+    (:bridge(bridge), :notice(name, opening)) => {
+      is_news = hear_notice(edit @exits, bridge, name, opening)
+      if is_news {
+        for edit guide in @guides { guide.is_stale = true }
+      }
     }
     (:junction(neighbor), :arrivals(guide, arrivals)) =>
       @guides[guide].hear_table(@exits, neighbor, message.serial, arrivals.avoiding(@number))

@@ -4,8 +4,8 @@ import ./advice { advise }
 import ./arrivals { Hop }
 import ./routes { is_simple_route }
 import ./settled {
-  World, acknowledged_means_settled, news_spares_the_undelayed, nothing_beats_the_sign,
-  the_sign_wins_ties, the_word_is_right, wins_tie, length, the_sign_keeps_its_word, world_of,
+  World, acknowledged_means_settled, length, news_spares_the_undelayed, nothing_beats_the_sign,
+  the_sign_keeps_its_word, the_sign_wins_ties, the_word_is_right, wins_tie, world_of,
 }
 import ./simulation { Simulation }
 import ./times { clock_limit, end_of_time }
