@@ -8,6 +8,10 @@
   acknowledged, and no junction has news left to work in.
 - **What should a sign say when waiting and driving around arrive in the same second?** Here it
   picks the one with less driving, so it says to wait.
+- **Who "knows" that an opening is canceled?** Here it's a junction that has had the bridge's notice.
+  The others see only tables, which don't name openings. One of those can show the wait, then a way
+  around from a neighbor that hasn't heard of the opening yet, and then the wait again, even if the
+  bridge has canceled in the meantime. It's right once news has settled.
 - **Can a junction or a bridge crash?** Here its link can go down for a while, but it never loses
   its memory.
 
@@ -15,8 +19,10 @@
 1. No table says that leaving later gets me there earlier.
 2. Once announcements have settled, the sign gives me the earliest arrival that's possible, to the
    second and including waits, and I do arrive then if I follow it.
-3. Once a junction knows that an opening is canceled, no late message brings the opening back.
-4. News of an opening changes my directions only if it would have delayed me.
+3. Once a junction knows that an opening is canceled, no late message brings the opening back. Nor
+   does one undo an extension.
+4. News of an opening changes my directions only if it would have delayed me, on the route that I
+   had or, for a cancellation, on a better one.
 5. The route on a sign is a real one and has no circle in it, even while news is still spreading.
 6. However many messages are lost, repeated or overtaken, announcements settle once some get through.
 

@@ -56,21 +56,41 @@ A scenario has these lines in any order, and `#` starts a comment. Names are sin
 
 ## What's proved, and what's only tested
 
-Proved, for every city and every order of messages:
-- No table says that leaving later gets you there earlier, whether or not news has settled.
-- Once every junction holds its bridges' current openings and its neighbors' current tables, and has
-  worked them in, no route beats a sign's. The sign's own route arrives in the very second that it
-  says, including waits (src/settled.stet).
-- A junction that has received a cancellation treats that opening as canceled, whatever it receives
-  later.
+Proved, for every city and whatever the network loses, repeats or delays. Most of the statements are
+in src/promises.stet, and are about the very calls by which the report reads a sign and asks whether
+news has settled.
 
-Checked on every run: each reading of a sign is compared with a direct search of the map.
+At all times:
+- No table says that leaving later gets you there earlier.
+- A sign's route leads to the destination by real roads, and passes no junction twice.
+- A junction that has had a bridge's notice of a cancellation or an extension keeps it, whatever it
+  receives later. Any junction ignores a table that a later one from that neighbor has overtaken.
+- A node keeps its last message on each subject, and sends it whenever it's due, until a receipt
+  comes.
 
-Only tested, most of it on random cities and faults against a slow model:
-- News does settle, and once everything is acknowledged the junctions do hold the current openings
-  and tables, as the proof above supposes.
-- An opening that's announced in a settled city changes no directions for a driver whom it wouldn't
-  delay, even while the news is spreading.
-- The route on a sign never passes a junction twice.
-- The choice among "clear", "wait" and "detour", the reading of scenarios, the simulated network,
-  the direct search and the printed report.
+Once news has settled, which is when every message has been acknowledged and worked in:
+- No route beats a sign's, and its own route arrives in the very second that it says, including
+  waits. If there's any route, the sign has one.
+- A tie goes to less driving, and then to the street that's first in the file.
+- "Detour" means that there's a shorter route. "Clear" and "wait" mean that there's none, and that
+  you won't or will be held up at a bridge.
+- Your route is the one that you'd have had at any earlier settled moment, unless the news since
+  then delays that route or has lifted a delay from the new one. That covers any mix of
+  announcements, extensions and cancellations.
+
+The proofs go by the map and the plans that the bridges hold, and end at the advice that a sign gives.
+They don't show that a run ends or never panics, and they leave out trips of billions of years.
+
+Checked on every run:
+- The roads join junctions and bridges that exist, which the proofs need.
+- Each reading's route and arrival are compared with a direct search of the map.
+
+Only tested, most of it on random cities and faults against a slow model that tries every route:
+- News does settle, even after hours in which a node is cut off.
+- While news is still spreading, it changes no advice for a driver whom it doesn't delay, and
+  "detour" still means that there's a shorter route.
+- Junctions that aren't at a bridge learn of a cancellation only from tables. Once they've all heard
+  of an opening, no arrival slips back while its cancellation spreads.
+- The reading of scenarios, and that each order reaches its bridge at its time or is refused.
+- The network's rates of faults, the direct search, the grouping of readings into periods, and the
+  printed report.
