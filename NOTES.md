@@ -21,8 +21,7 @@
    second and including waits, and I do arrive then if I follow it.
 3. Once a junction knows that an opening is canceled, no late message brings the opening back. Nor
    does one undo an extension.
-4. News of an opening changes my directions only if it would have delayed me, on the route that I
-   had or, for a cancellation, on a better one.
+4. News of an opening changes my directions only if it would have delayed me.
 5. The route on a sign is a real one and has no circle in it, even while news is still spreading.
 6. However many messages are lost, repeated or overtaken, announcements settle once some get through.
 
@@ -30,6 +29,8 @@
 - A driver who reaches a bridge in an opening's first second waits, and one who reaches it at its
   end time crosses. Crossing takes no time of its own, and there are no queues.
 - Of routes that tie in both arrival and driving, a sign takes the street that's first in the file.
+- A cancellation changes my directions if the opening would have delayed me on a better route, even
+  though it didn't touch the detour that I had.
 - "Detour" means more driving than the usual route, with or without a wait. A different route that's
   just as short is "clear", or "wait" if it has one.
 - While news is spreading, neighboring signs can disagree, and a sign can show a longer wait than it

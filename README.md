@@ -65,8 +65,7 @@ At all times:
 - A sign's route leads to the destination by real roads, and passes no junction twice.
 - A junction that has had a bridge's notice of a cancellation or an extension keeps it, whatever it
   receives later. Any junction ignores a table that a later one from that neighbor has overtaken.
-- A node keeps its last message on each subject, and sends it whenever it's due, until a receipt
-  comes.
+- A node keeps its last message on each subject until a receipt for it comes.
 
 Once news has settled, which is when every message has been acknowledged and worked in:
 - No route beats a sign's, and its own route arrives in the very second that it says, including
@@ -86,7 +85,7 @@ Checked on every run:
 - Each reading's route and arrival are compared with a direct search of the map.
 
 Only tested, most of it on random cities and faults against a slow model that tries every route:
-- News does settle, even after hours in which a node is cut off.
+- Messages are sent again in time, and news does settle, even after a node is cut off for hours.
 - While news is still spreading, it changes no advice for a driver whom it doesn't delay, and
   "detour" still means that there's a shorter route.
 - Junctions that aren't at a bridge learn of a cancellation only from tables. Once they've all heard
