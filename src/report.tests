@@ -70,3 +70,22 @@ test "a sign says so if its destination can't be reached" {
 test "news that comes after the run has ended isn't listed as unsettled" {
   expect report_on(lock + "\n00:10 announce Lock tug 00:20 00:30", 0) == report_on(lock, 0)
 }
+
+// Market never hears that the yacht is canceled, and sends drivers around it to wait for the barge.
+test "a detour that gains nothing isn't called the same as waiting" {
+  day = """
+    bridge Swing Market Mill 10s 10s
+    road Market Mill 1m
+    bridge Lock Mill Quay 10s 10s
+    destination Quay
+    sign Market
+    outage Swing 00:00:50 00:10
+    00:00:10 announce Swing yacht 00:02 00:07
+    00:00:10 announce Lock barge 00:02 00:07
+    00:01:00 cancel Swing yacht
+    """
+  expect report_on(day, 0).contains(
+    "00:01:50  00:05:49  detour  arrive 00:07:10  Mill [Lock] Quay          "
+      + "as fast with up to 40s less driving by [Swing] Mill [Lock] Quay\n"
+  )
+}
