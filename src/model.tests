@@ -158,7 +158,7 @@ pub fn Model.drive(self, roads: [Int], departure: Int) -> Int {
 }
 
 // Every route that passes no junction twice.
-fn Model.routes(self, from: Int, to: Int, passed: [Int] = []) -> List<List<Int>> {
+pub fn Model.routes(self, from: Int, to: Int, passed: [Int] = []) -> List<List<Int>> {
   if from == to { return [[]] }
   var routes = List<List<Int>>()
   for number, road in @city.roads {
@@ -169,7 +169,7 @@ fn Model.routes(self, from: Int, to: Int, passed: [Int] = []) -> List<List<Int>>
   routes
 }
 
-fn Model.driving(self, roads: [Int]) -> Int { roads.sum(road => @city.roads[road].seconds()) }
+pub fn Model.driving(self, roads: [Int]) -> Int { roads.sum(road => @city.roads[road].seconds()) }
 
 // A tie goes to less driving, and then to the street that's first in the file.
 pub fn Model.best_route(self, from: Int, to: Int, departure: Int) -> List<Int>? {

@@ -23,6 +23,39 @@ test "the search agrees with trying every route" (seed: u32) {
   }
 }
 
+// What a route costs a driver: first the arrival, and then the driving.
+fn cost(model: Model, roads: [Int], departure: Int) -> (Int, Int) {
+  (model.drive(roads, departure), model.driving(roads))
+}
+
+test "any route is passed if none beats it, and otherwise is shown the best" (seed: u32) {
+  var rng = random.new(seed)
+  scenario = random_scenario(edit rng)
+  now = rng.below(150)
+  var simulation = Simulation.new(scenario, random_faults(edit rng))
+  simulation.run_through(now)
+
+  referee = Referee.new(scenario.city)
+  model = Model.new(scenario, now)
+  from = rng.below(scenario.city.junctions.size)
+  for departure in now..now + 100 by 7 {
+    best = cost(model, model.best_route(from, 0, departure) else return, departure)
+    for roads in model.routes(from, 0) {
+      (arrival, driving) = cost(model, roads, departure)
+      route = roads.map(road => Hop { road, to: scenario.city.roads[road].to })
+      advice = Advice { verdict: :clear, route, driving, arrival }
+      found = referee.judge(simulation.bridges, Journey { from, guide: 0 }, departure, advice)
+      if (arrival, driving) == best {
+        expect found == Finding { grade: :exact }
+      } else {
+        expect found.grade is not :exact and (found.grade is :slower) == (arrival > best.0)
+        expect found.seconds == if arrival > best.0 { arrival - best.0 } else { driving - best.1 }
+        expect cost(model, found.better.map(hop => hop.road), departure) == best
+      }
+    }
+  }
+}
+
 const over_bridge: List<Hop> = [Hop { road: 0, to: 1 }]
 const around: List<Hop> = [Hop { road: 1, to: 1 }]
 
