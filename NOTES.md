@@ -29,6 +29,9 @@
 - A driver who reaches a bridge in an opening's first second waits, and one who reaches it at its
   end time crosses. Crossing takes no time of its own, and there are no queues.
 - Of routes that tie in both arrival and driving, a sign takes the street that's first in the file.
+- The report ranks routes by arrival and then by driving, so it shows a detour that gains nothing.
+  It calls a route the same as the best if it ties in both. It gives the error in a sign's time only
+  for such a route.
 - A cancellation changes my directions if the opening would have delayed me on a better route, even
   though it didn't touch the detour that I had.
 - "Detour" means more driving than the usual route, with or without a wait. A different route that's

@@ -82,7 +82,8 @@ They don't show that a run ends or never panics, and they leave out trips of bil
 
 Checked on every run:
 - The roads join junctions and bridges that exist, which the proofs need.
-- Each reading's route and arrival are compared with a direct search of the map.
+- Each reading's route and arrival are compared with a direct search of the map for the earliest
+  arrival with the least driving.
 
 Only tested, most of it on random cities and faults against a slow model that tries every route:
 - Messages are sent again in time, and news does settle, even after a node is cut off for hours.

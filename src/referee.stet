@@ -5,11 +5,12 @@ import ./arrivals { Hop }
 import ./bridge { Bridge }
 import ./city { City, Road }
 
-pub data Trip { arrival: Int, route: List<Hop> }
+pub data Trip { arrival: Int, driving: Int, route: List<Hop> }
 
-// `too_hopeful` and `too_gloomy` are for a best route with a wrong arrival time, and `unaware` for
-// a sign that has no route when there is one.
-pub type Grade = exact | too_hopeful | too_gloomy | slower | unaware
+// `too_hopeful` and `too_gloomy` are for a best route with a wrong arrival time, `longer` for one
+// that's as fast as the best but has more driving, and `unaware` for a sign that has no route when
+// there is one.
+pub type Grade = exact | too_hopeful | too_gloomy | longer | slower | unaware
 
 // `seconds` is how far off the advice is. `better` is the route that it should have given, if any.
 pub data Finding { grade: Grade, seconds: Int = 0, better: List<Hop> = [] }
@@ -17,9 +18,12 @@ pub data Finding { grade: Grade, seconds: Int = 0, better: List<Hop> = [] }
 // From a junction to the destination that has the position `guide` in City.destinations.
 pub data Journey { from: Size, guide: Size }
 
-// A way to reach a junction by `road`. `outlook` is the arrival and the total driving that it would
-// lead to if no bridge were in the way from there on.
-data Reached { outlook: (Int, Int), time: Int, driving: Int, junction: Size, road: Size? }
+// A road that's taken after one of the ways that the search has followed.
+data Leg { after: Size, road: Size }
+
+// A way to reach a junction. `outlook` is the arrival and the total driving that it would lead to
+// if no bridge were in the way from there on.
+data Reached { outlook: (Int, Int), time: Int, driving: Int, junction: Size, last_leg: Leg? }
 
 fn looks_better(a: Reached, b: Reached) -> Bool { a.outlook < b.outlook }
 
@@ -60,44 +64,50 @@ fn far_end(road: Road, bridges: [Bridge], departure: Int) -> Int {
   bridges[bridge].schedule.next_gap(departure + road.approach).first + road.beyond
 }
 
-// An A* search, which is exact here because nobody gains by reaching a bridge later.
+// The earliest arrival, with the least driving. It's an A* search, which is exact here because
+// nobody gains by reaching a bridge later. A later way to a junction is still followed if it has
+// less driving, since a wait further on may cancel the difference.
 pub fn Referee.best_trip(self, bridges: [Bridge], journey: Journey, departure: Int) -> Trip? {
-  var done = List<Reached?>.filled(@exits.size, none), queue = Heap<Reached>()
+  var least_driving = List.filled(@exits.size, Int.max_value())
+  var followed = List<Reached>(), queue = Heap<Reached>()
   start = Reached {
     outlook: (0, 0),
     time: departure,
     driving: 0,
     junction: journey.from,
-    road: none,
+    last_leg: none,
   }
 
   queue.push(start, looks_better)
   while queue.pop(looks_better) is some(here) {
-    if done[here.junction] is not none { continue }
-    done[here.junction] = here
+    if here.driving >= least_driving[here.junction] { continue }
+    least_driving[here.junction] = here.driving
     if here.junction == @city.destinations[journey.guide] {
-      return Trip { arrival: here.time, route: @route_to(here.junction, done) }
+      return Trip { arrival: here.time, driving: here.driving, route: route_to(here, followed) }
     }
 
     for number in @exits[here.junction] {
       road = @city.roads[number]
-      if done[road.to] is not none { continue }
+      driving = here.driving + road.seconds()
+      if driving >= least_driving[road.to] { continue }
       onward = @usual[journey.guide][road.to] else continue
       time = far_end(road, bridges, here.time)
-      driving = here.driving + road.seconds()
       outlook = (time + onward, driving + onward)
-      queue.push(Reached { outlook, time, driving, junction: road.to, road: number }, looks_better)
+      last_leg = Leg { after: followed.size, road: number }
+      queue.push(Reached { outlook, time, driving, junction: road.to, last_leg }, looks_better)
     }
+
+    followed.push(here)
   }
 
   none
 }
 
-fn Referee.route_to(self, end: Size, done: [Reached?]) -> List<Hop> {
-  var route = List<Hop>(), at = end
-  while done[at]?.road is some(number) {
-    route.push(Hop { road: number, to: at })
-    at = @city.roads[number].from
+fn route_to(end: Reached, followed: [Reached]) -> List<Hop> {
+  var route = List<Hop>(), here = end
+  while here.last_leg is some(leg) {
+    route.push(Hop { road: leg.road, to: here.junction })
+    here = followed[leg.after]
   }
 
   route.reverse()
@@ -123,6 +133,11 @@ pub fn Referee.judge(
     best = @best_of(bridges, journey, now)
     if best.arrival < actual {
       return Finding { grade: :slower, seconds: actual - best.arrival, better: best.route }
+    }
+
+    driving = advice.route.sum(hop => @city.roads[hop.road].seconds())
+    if best.driving < driving {
+      return Finding { grade: :longer, seconds: driving - best.driving, better: best.route }
     }
   }
 

@@ -48,7 +48,7 @@ test "any route is passed if none beats it, and otherwise is shown the best" (se
       if (arrival, driving) == best {
         expect found == Finding { grade: :exact }
       } else {
-        expect found.grade is not :exact and (found.grade is :slower) == (arrival > best.0)
+        expect found.grade == if arrival > best.0 { Grade.slower } else { Grade.longer }
         expect found.seconds == if arrival > best.0 { arrival - best.0 } else { driving - best.1 }
         expect cost(model, found.better.map(hop => hop.road), departure) == best
       }
@@ -75,7 +75,9 @@ fn promise(route: [Hop], arrival: Int) -> Advice {
 
 test "advice is exact only with a best route and its true arrival" {
   expect finding(0, 99, promise(over_bridge, 159)) == Finding { grade: :exact }
-  expect finding(0, 280, promise(around, 460)) == Finding { grade: :exact }
+  expect finding(0, 279, promise(around, 459)) == Finding { grade: :exact }
+  expect finding(0, 280, promise(around, 460))
+    == Finding { grade: :longer, seconds: 120, better: over_bridge }
   expect finding(0, 300, promise(over_bridge, 360)) == Finding { grade: :too_hopeful, seconds: 100 }
   expect finding(0, 400, promise(over_bridge, 461)) == Finding { grade: :too_gloomy, seconds: 1 }
   expect finding(0, 100, promise(over_bridge, 160))

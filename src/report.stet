@@ -79,6 +79,7 @@ fn describe_finding(city: City, finding: Finding) -> Text {
     :exact => "same"
     :too_hopeful => "same route, but arrives up to {error} later"
     :too_gloomy => "same route, but arrives up to {error} sooner"
+    :longer => "as fast with up to {error} less driving by {describe_route(city, finding.better)}"
     :slower => "up to {error} faster by {describe_route(city, finding.better)}"
     :unaware => "there's a route by {describe_route(city, finding.better)}"
   }
@@ -88,6 +89,7 @@ table label(grade: Grade) -> Str {
   :exact       => "best route, exact time"
   :too_hopeful => "best route, time too early"
   :too_gloomy  => "best route, time too late"
+  :longer      => "as fast, but more driving"
   :slower      => "slower route"
   :unaware     => "missed a route"
 }

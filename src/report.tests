@@ -46,6 +46,7 @@ test "a report has the news, each sign's day and the totals" {
     best route, exact time               587               9            -
     best route, time too early             0               0            -
     best route, time too late              0               1          10s
+    as fast, but more driving              0               0            -
     slower route                           0               3          10s
     missed a route                         0               0            -
     Messages: 40 sent, 0 duplicated, 0 lost
