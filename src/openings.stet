@@ -1,4 +1,5 @@
 // What one node knows about a bridge's openings, and when a driver can cross.
+import cost
 import ./times { Time, clock_limit, end_of_time }
 
 // A planned opening stops traffic from the second `start` until just before the second `end`.
@@ -88,6 +89,9 @@ pub fn Schedule.next_gap(self, time: Int) -> Gap {
   claim result.first == @crossing_time(time)
   claim every second in result.first..result.last + 1 { not @stops_traffic(second) }
   claim result.last >= min(result.first, end_of_time)
+
+  // Tables and readings ask this all the time, so it can't take longer on a busier bridge.
+  claim cost.steps() <= 100
 
   var first = time
   while @end_of_opening_at(first) is some(end) { first = end }
