@@ -1,12 +1,17 @@
 // What one node knows about a bridge's openings, and when a driver can cross.
 import cost
+import ./closures { Closures }
 import ./times { Time, clock_limit, end_of_time }
 
 // A planned opening stops traffic from the second `start` until just before the second `end`.
 pub type Opening = planned(start: Time, end: Time) | canceled
 
 // A canceled opening is kept, since its announcement may still be on the way.
-pub type Schedule { pub readonly openings: Map<Text, Opening> = Map() }
+pub type Schedule {
+  pub readonly openings: Map<Text, Opening> = Map(),
+  closures: Closures = Closures.new(),
+}
+  claim every time: Int { @closures.covers(time) == @stops_traffic(time) }
 
 // The seconds in which traffic may cross, including both ends.
 pub data Gap { first: Int, last: Int }
@@ -68,7 +73,26 @@ pub fn Schedule.learn(edit self, name: Text, news: Opening) -> Bool {
   updated = if @openings.get(name) is some(known) { combined(known, news) } else { news }
   if @openings.get(name) == updated { return false }
   @openings[name] = updated
+  match updated {
+    :planned(start, end) => @closures.add(start, end)
+    :canceled => @closures = closures_of(@openings)  // Other openings may overlap this one.
+  }
+
   true
+}
+
+fn closures_of(openings: Map<Text, Opening>) -> Closures {
+  claim every time: Int {
+    result.covers(time)
+      == any _, opening in openings { opening is :planned(start, end) and start <= time < end }
+  }
+
+  var closures = Closures.new()
+  for _, opening in openings {
+    if opening is :planned(start, end) { closures.add(start, end) }
+  }
+
+  closures
 }
 
 pub spec fn Schedule.stops_traffic(self, time: Int) -> Bool {
@@ -93,21 +117,12 @@ pub fn Schedule.next_gap(self, time: Int) -> Gap {
   // Tables and readings ask this all the time, so it can't take longer on a busier bridge.
   claim cost.steps() <= 100
 
-  var first = time
-  while @end_of_opening_at(first) is some(end) { first = end }
-
-  var last = end_of_time
-  for _, opening in @openings {
-    if opening is :planned(start, _) and start > first { last = min(last, start - 1) }
+  spans = @closures.spans
+  var next = spans.partition_point(span => span.end <= time), first = time
+  if spans.get(next) is some(span) and span.start <= time {
+    first = span.end
+    next += 1
   }
 
-  Gap { first, last }
-}
-
-fn Schedule.end_of_opening_at(self, time: Int) -> Int? {
-  for _, opening in @openings {
-    if opening is :planned(start, end) and start <= time < end { return end }
-  }
-
-  none
+  Gap { first, last: if spans.get(next) is some(span) { span.start - 1 } else { end_of_time } }
 }

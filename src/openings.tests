@@ -34,6 +34,16 @@ test "openings that touch or overlap make one wait" {
   expect schedule.next_gap(120) == Gap { first: 220, last: 220 }
 }
 
+test "canceling one of several overlapping openings frees only its own seconds" {
+  var schedule = Schedule.new()
+  _ = schedule.learn("barge", :planned(100, 160))
+  _ = schedule.learn("ferry", :planned(150, 200))
+  _ = schedule.learn("yacht", :planned(190, 220))
+  _ = schedule.learn("ferry", :canceled)
+  expect schedule.next_gap(120) == Gap { first: 160, last: 189 }
+  expect schedule.next_gap(190) == Gap { first: 220, last: end_of_time }
+}
+
 test "a late announcement doesn't undo an extension" {
   var schedule = Schedule.new()
   expect schedule.learn("barge", :planned(100, 300))

@@ -1,0 +1,40 @@
+// The spans of time in which a bridge stops traffic, kept in order so that one is quick to find.
+import ./times { Time }
+
+// Traffic is stopped from the second `start` until just before the second `end`.
+pub data Span { start: Time, end: Time }
+
+// Spans that overlap or touch are joined, so traffic can cross at the end of each.
+pub type Closures { pub readonly spans: List<Span> = [] }
+  claim every span in @spans { span.start < span.end }
+  claim every j in 0..@spans.size {
+    every i in 0..j { @spans[i].end < @spans[j].start }
+  }
+
+pub fn Closures.new() -> Closures {
+  claim result.spans.size == 0
+
+  Closures {}
+}
+
+pub spec fn Closures.covers(self, time: Int) -> Bool {
+  any span in @spans { span.start <= time < span.end }
+}
+
+pub fn Closures.add(edit self, start: Time, end: Time) {
+  claim every time: Int {
+    @covers(time) == ((old self).covers(time) or start <= time < end)
+  }
+
+  if end <= start { return }
+  first = @spans.partition_point(span => span.end < start)
+  after = @spans.partition_point(span => span.start <= end)
+  joined = if first < after {
+    Span { start: min(start, @spans[first].start), end: max(end, @spans[after - 1].end) }
+  } else {
+    Span { start, end }
+  }
+
+  @spans.remove_range(first, after)
+  @spans.insert(first, joined)
+}
