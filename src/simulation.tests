@@ -250,6 +250,30 @@ test "a canceled opening leaves no trace, however late its announcement comes" (
   expect_exact(simulation, scenario, 2990)
 }
 
+// The proofs show that a junction remembers a cancellation. But its sign also goes by its
+// neighbors' tables, and those may still allow for the opening, or only now begin to.
+test "no late table brings an opening back to a sign that knows it's canceled" (seed: u32) {
+  var rng = random.new(seed)
+  events = [order_at(10, :announce(3000, 3030)), order_at(rng.between(10, 60), :cancel)]
+  scenario = Scenario { city: random_city(edit rng), events }
+  usual = Model.new(scenario, 0)
+  var simulation =
+    Simulation.new(scenario, Faults { loss: 20, duplicates: 50, max_delay: 40, seed })
+  simulation.warm_up()
+  departure = rng.between(2980, 3030)
+  for now in 0..quiet_time {
+    simulation.run_through(now)
+    for junction in simulation.junctions {
+      if junction.exits.any(exit => exit.schedule.openings.get("late") is some(:canceled)) {
+        for guide, destination in scenario.city.destinations {
+          expect simulation.sign(junction.number, guide, departure)
+            == usual.directions(junction.number, destination, departure)
+        }
+      }
+    }
+  }
+}
+
 // The junctions beyond the bridge's end hear of the opening and its cancellation only from tables.
 test "a late table never brings a canceled opening back to a distant sign" (seed: u32) {
   scenario = parse("""
