@@ -11,7 +11,15 @@
 - **Who "knows" that an opening is canceled?** Here it's a junction that has had the bridge's notice.
   The others see only tables, which don't name openings. One of those can show the wait, then a way
   around from a neighbor that hasn't heard of the opening yet, and then the wait again, even if the
-  bridge has canceled in the meantime. It's right once news has settled.
+  bridge has canceled in the meantime. It's right once news has settled. The alternative is for
+  tables to name the openings and cancellations that they allow for, which makes messages larger.
+- **How soon does news have to settle?** Here there's no limit. When a bridge with no way around it
+  opens, junctions try each other's outdated routes in turn, and signs can show detours that lead to
+  the same bridge. In a grid of 400 junctions that lasts about 2 minutes for an opening of 10
+  minutes, and 12 for one of 10 hours. Tables that named their openings could avoid this too.
+- **Should a node resend less often on a slow network?** Here it's always every 5 s, so with long
+  delays most messages are copies. With `--max-delay 24h`, a busy city of 400 junctions needs about
+  900 MB, and not 70. Backing off would save that, but signs would recover later from an outage.
 - **Can a junction or a bridge crash?** Here its link can go down for a while, but it never loses
   its memory.
 

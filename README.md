@@ -19,15 +19,16 @@ Part of what the first run prints:
     17:19:20  17:24:00  clear   takes 2m30s      [Lock] Quay Hospital                 up to 5m15s faster by Mill [Swing] Park Quay Hospital
 
 Each line is for drivers who pass the sign between those times. In the last one, Market's link was
-down and it hadn't heard of an opening. The report also says how long each announcement took to
-settle, and totals the right and wrong readings. `--help` lists the options. The same `--seed` gives
-the same day.
+down and it hadn't heard of an opening. The report also says how long it was from each announcement
+until all news in the city had settled, and totals the right and wrong readings. `--help` lists the
+options. The same `--seed` gives the same day.
 
 Signs are read every second, which takes about 10 s for 20 signs in a city of 400 junctions. For
 more than that, pass `--every 1m`. A day of 4,000 junctions and 1,000 openings then takes about 30 s.
+A line then holds only for the seconds that were read, and misses whatever came and went between two.
 
-The exit code is 2 for a bad option or scenario, 3 if output was lost, and 1 if a sign was wrong after
-news had settled, which would be a bug.
+The exit code is 2 for a bad option or scenario, 3 if the report couldn't be written, 141 if its reader
+went away, and 1 if a sign was wrong after news had settled, which would be a bug.
 
 ## Scenarios
 
@@ -66,6 +67,7 @@ At all times:
 - A junction that has had a bridge's notice of a cancellation or an extension keeps it, whatever it
   receives later. Any junction ignores a table that a later one from that neighbor has overtaken.
 - A node keeps its last message on each subject until a receipt for it comes.
+- Working out when a driver can cross takes at most 100 steps, however many openings the bridge has.
 
 Once news has settled, which is when every message has been acknowledged and worked in:
 - No route beats a sign's, and its own route arrives in the very second that it says, including
@@ -89,8 +91,10 @@ Only tested, most of it on random cities and faults against a slow model that tr
 - Messages are sent again in time, and news does settle, even after a node is cut off for hours.
 - While news is still spreading, it changes no advice for a driver whom it doesn't delay, and
   "detour" still means that there's a shorter route.
+- Once a junction has a bridge's notice of a cancellation, no neighbor's late table brings that
+  opening back to its sign.
 - Junctions that aren't at a bridge learn of a cancellation only from tables. Once they've all heard
   of an opening, no arrival slips back while its cancellation spreads.
 - The reading of scenarios, and that each order reaches its bridge at its time or is refused.
-- The network's rates of faults, the direct search, the grouping of readings into periods, and the
-  printed report.
+- The network's rates of faults, the direct search and its grades, the grouping of readings into
+  periods, and the printed report.

@@ -122,7 +122,8 @@ pub spec fn Table.is_usable_part(self, whole: Table, junction: Int) -> Bool {
 }
 
 // The rows that `junction` can use. A route that comes back to it is never its best, and leaving
-// those out stops neighbors from offering each other an old route over and over after bad news.
+// those out stops an old route from going round in circles after bad news. Neighbors can still try
+// many outdated routes, each longer than the last, before the news has reached them all.
 pub fn Table.avoiding(self, junction: Int) -> Table {
   claim result.is_usable_part(self, junction)
 
