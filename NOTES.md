@@ -8,11 +8,12 @@
   acknowledged, and no junction has news left to work in.
 - **What should a sign say when waiting and driving around arrive in the same second?** Here it
   picks the one with less driving, so it says to wait.
-- **Who "knows" that an opening is canceled?** Here it's a junction that has had the bridge's notice.
-  The others see only tables, which don't name openings. One of those can show the wait, then a way
-  around from a neighbor that hasn't heard of the opening yet, and then the wait again, even if the
-  bridge has canceled in the meantime. It's right once news has settled. The alternative is for
-  tables to name the openings and cancellations that they allow for, which makes messages larger.
+- **Who "knows" that an opening is canceled?** Here it's a junction that has had the bridge's
+  notice. The others see only tables, which don't name openings. One of those can show the wait,
+  then a way around from a neighbor that hasn't heard of the opening yet, and then the wait again,
+  even if the bridge has canceled in the meantime. It's right once news has settled. The alternative
+  is for tables to name the openings and cancellations that they allow for, which makes messages
+  larger.
 - **How soon does news have to settle?** Here there's no limit. When a bridge with no way around it
   opens, junctions try each other's outdated routes in turn, and signs can show detours that lead to
   the same bridge. In a grid of 400 junctions that lasts about 2 minutes for an opening of 10

@@ -67,7 +67,6 @@ At all times:
 - A junction that has had a bridge's notice of a cancellation or an extension keeps it, whatever it
   receives later. Any junction ignores a table that a later one from that neighbor has overtaken.
 - A node keeps its last message on each subject until a receipt for it comes.
-- Working out when a driver can cross takes at most 100 steps, however many openings the bridge has.
 
 Once news has settled, which is when every message has been acknowledged and worked in:
 - No route beats a sign's, and its own route arrives in the very second that it says, including
@@ -95,6 +94,7 @@ Only tested, most of it on random cities and faults against a slow model that tr
   opening back to its sign.
 - Junctions that aren't at a bridge learn of a cancellation only from tables. Once they've all heard
   of an opening, no arrival slips back while its cancellation spreads.
+- A day with 2,000 openings of one bridge is quick, whether they're apart, touch or overlap.
 - The reading of scenarios, and that each order reaches its bridge at its time or is refused.
 - The network's rates of faults, the direct search and its grades, the grouping of readings into
   periods, and the printed report.

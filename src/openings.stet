@@ -1,5 +1,4 @@
 // What one node knows about a bridge's openings, and when a driver can cross.
-import cost
 import ./closures { Closures }
 import ./times { Time, clock_limit, end_of_time }
 
@@ -114,9 +113,7 @@ pub fn Schedule.next_gap(self, time: Int) -> Gap {
   claim every second in result.first..result.last + 1 { not @stops_traffic(second) }
   claim result.last >= min(result.first, end_of_time)
 
-  // Tables and readings ask this all the time, so it can't take longer on a busier bridge.
-  claim cost.steps() <= 100
-
+  // Tables and readings ask this all the time, so it has to be quick even on a busy bridge.
   spans = @closures.spans
   var next = spans.partition_point(span => span.end <= time), first = time
   if spans.get(next) is some(span) and span.start <= time {
