@@ -1,28 +1,7 @@
 # Notes
 
 ## Open questions about the spec
-- **What is "full knowledge"?** Here it's everything that the bridges have announced so far,
-  whether or not the network has delivered it. It isn't hindsight: no sign could match an opening
-  that's announced after the driver has left.
-- **When have announcements "settled"?** Here it's when every announcement and every table has been
-  acknowledged, and no junction has news left to work in.
-- **What should a sign say when waiting and driving around arrive in the same second?** Here it
-  picks the one with less driving, so it says to wait.
-- **Who "knows" that an opening is canceled?** Here it's a junction that has had the bridge's
-  notice. The others see only tables, which don't name openings. One of those can show the wait,
-  then a way around from a neighbor that hasn't heard of the opening yet, and then the wait again,
-  even if the bridge has canceled in the meantime. It's right once news has settled. The alternative
-  is for tables to name the openings and cancellations that they allow for, which makes messages
-  larger.
-- **How soon does news have to settle?** Here there's no limit. When a bridge with no way around it
-  opens, junctions try each other's outdated routes in turn, and signs can show detours that lead to
-  the same bridge. In a grid of 400 junctions that lasts about 2 minutes for an opening of 10
-  minutes, and 12 for one of 10 hours. Tables that named their openings could avoid this too.
-- **Should a node resend less often on a slow network?** Here it's always every 5 s, so with long
-  delays most messages are copies. With `--max-delay 24h`, a busy city of 400 junctions needs about
-  900 MB, and not 70. Backing off would save that, but signs would recover later from an outage.
-- **Can a junction or a bridge crash?** Here its link can go down for a while, but it never loses
-  its memory.
+None.
 
 ## Rules that must always hold
 1. No table says that leaving later gets me there earlier.
@@ -33,8 +12,27 @@
 4. News of an opening changes my directions only if it would have delayed me.
 5. The route on a sign is a real one and has no circle in it, even while news is still spreading.
 6. However many messages are lost, repeated or overtaken, announcements settle once some get through.
+7. Every driver arrives, by real roads, and never crosses a bridge that's open to boats or waits at
+   one that isn't, whatever the network does.
+8. No trip, with signs or without, beats hindsight.
+9. If I read a sign when news has settled, and no bridge announces, extends or cancels anything more
+   until I've arrived, I arrive in the second that it said, whichever signs I pass.
 
 ## Other rules
+- "Full knowledge" is everything that the bridges have announced so far, whether or not the network
+  has delivered it. It isn't hindsight, which also knows what they'll announce later.
+- Announcements have "settled" when every announcement and every table has been acknowledged, and no
+  junction has news left to work in.
+- When waiting and driving around arrive in the same second, a sign picks the one with less driving,
+  so it says to wait.
+- A junction "knows" that an opening is canceled once it has had the bridge's notice. The others see
+  only tables, which don't name openings. Until news has settled, one of those can show the wait,
+  then a way around, and then the wait again, even if the bridge has canceled in the meantime.
+- There's no limit on how long news takes to settle. When a bridge with no way around it opens,
+  junctions try each other's outdated routes in turn, and signs can show detours that lead to the
+  same bridge. In a grid of 400 junctions that lasts about 2 minutes for an opening of 10 minutes,
+  and 12 for one of 10 hours.
+- A junction's or a bridge's link can go down for a while, but it never loses its memory.
 - A driver who reaches a bridge in an opening's first second waits, and one who reaches it at its
   end time crosses. Crossing takes no time of its own, and there are no queues.
 - Of routes that tie in both arrival and driving, a sign takes the street that's first in the file.
@@ -49,10 +47,20 @@
   will once its neighbors have caught up.
 - Junctions begin the day with correct tables for a city with no openings. The messages that it took
   to build those aren't counted.
-- A message takes at least a second, and is sent again every 5 s until it's acknowledged.
+- A message takes at least a second, and is sent again every 5 s until it's acknowledged, however
+  slow the network is. With `--max-delay 24h`, a busy city of 400 junctions needs about 900 MB.
 - An opening's name is used once per bridge, even if it's canceled. An opening can't be announced
   after its start, or be extended or canceled after its end or its cancellation.
 - Lines with the same time take effect in the order of the file.
 - A length is at most 24h. Times go up to 99:59:59, so that an opening can run past midnight, but
   the run stops at 24:00 unless `--until` says otherwise.
 - A junction and a bridge can't share a name. A destination has no sign for itself.
+- A driver starts with the route that a sign there would show in a city with no openings, and takes
+  the whole route of each sign that has one, even if that means turning back. Between signs that
+  disagree, a driver goes back and forth until they agree or go dark at `--until`.
+- Drivers wait for what a bridge really does, whoever has heard of it, and even after `--until`. An
+  opening stops them from its start until its last extension ends or it's canceled. In each second,
+  the bridges act before the drivers do.
+- A `drivers` line is refused if TO isn't a destination, FROM is TO, no route leads there, LAST is
+  before FIRST or GAP is zero, even if none of its drivers would take part.
+- Drivers change nothing in the rest of the report, and `--every` changes nothing for drivers.
