@@ -44,7 +44,7 @@ pub fn Referee.new(city: City) -> Referee {
 }
 
 // How long it takes from each junction with no waits, or none if there's no route.
-fn usual_times(city: City, destination: Size) -> List<Int?> {
+pub fn usual_times(city: City, destination: Size) -> List<Int?> {
   var times = List<Int?>.filled(city.junctions.size, none), has_changed = true
   times[destination] = 0
   while replace(edit has_changed, false) {

@@ -4,9 +4,15 @@ import ./city { City, Road }
 import ./messages { Node }
 import ./network { Outage }
 import ./openings { Schedule }
+import ./referee { Journey, usual_times }
 import ./times { Seconds, Time, parse_length, parse_time }
 
 pub data Event { time: Time, bridge: Size, opening: Text, order: Order }
+
+// A `drivers` line: one leaves at `first`, and another after each `gap`, up to and including
+// `last`.
+pub data Flow { journey: Journey, first: Time, last: Time, gap: Seconds }
+  where first <= last and gap >= 1
 
 // The events are in order of time, and their bridges accept them all.
 pub data Scenario {
@@ -14,6 +20,7 @@ pub data Scenario {
   signs: List<Size> = [],
   events: List<Event> = [],
   outages: List<Outage> = [],
+  flows: List<Flow> = [],
 }
 
 // `line` is none for something that's missing from the whole file.
@@ -26,23 +33,30 @@ data Line { number: Int, words: List<Str> }
 
 data EventLine { number: Int, event: Event }
 
-type Parser { scenario: Scenario, nodes: Map<Text, Node> = Map(), events: List<EventLine> = [] }
+type Parser {
+  scenario: Scenario,
+  nodes: Map<Text, Node> = Map(),
+  events: List<EventLine> = [],
+  usual: Map<Size, List<Int?>> = Map(),  // the usual times to each destination that has drivers
+}
 
 pub fn parse(text: Str) -> Scenario {
-  var streets = List<Line>(), others = List<Line>()
+  var streets = List<Line>(), others = List<Line>(), flows = List<Line>()
   for index, whole in text.trim_prefix("\u{feff}").lines() {
     line = Line { number: index + 1, words: whole.cut('#').0.words().list() }
     match line.words {
       [] => {}
       ["road" | "bridge", ..] => streets.push(line)
+      ["drivers", ..] => flows.push(line)
       else => others.push(line)
     }
   }
 
   // Streets give junctions and bridges their names, so they're read first wherever they stand.
+  // Drivers need all the destinations, so they're read last.
   city = City { junctions: [], bridges: [], roads: [], destinations: [] }
   var parser = Parser { scenario: Scenario { city } }
-  for line in streets + others {
+  for line in streets + others + flows {
     parser.read_line(line) catch e { fail Mistake { line: line.number, message: e.message } }
   }
 
@@ -97,11 +111,14 @@ fn Parser.read_line(edit self, line: Line) {
     ["sign", ..] => fail expected("sign JUNCTION")
     ["outage", name, start, end] => @add_outage(name, read_time(start), read_time(end))
     ["outage", ..] => fail expected("outage NAME START END")
+    ["drivers", from, to, first, last, gap] =>
+      @add_flow(@read_journey(from, to), read_time(first), read_time(last), read_length(gap))
+    ["drivers", ..] => fail expected("drivers FROM TO FIRST LAST GAP")
     [time, ..] if time[0].is_digit() => @events.push(EventLine {
       number: line.number,
       event: @read_event(read_time(time), words[1..]),
     })
-    else => fail expected("road, bridge, destination, sign, outage or a time")
+    else => fail expected("road, bridge, destination, sign, outage, drivers or a time")
   }
 }
 
@@ -130,6 +147,34 @@ fn Parser.add_outage(edit self, name: Str, start: Time, end: Time) {
   }
 
   @scenario.outages.push(Outage { node, start, end })
+}
+
+fn Parser.read_journey(edit self, start: Str, end: Str) -> Journey {
+  from = @junction(start)
+  to = @junction(end)
+  guide = @scenario.city.destinations.find(to)
+    else fail Problem { message: "{end} isn't a destination" }
+  if from == to {
+    fail Problem { message: "drivers can't start at their destination" }
+  }
+
+  if @usual.get_or_insert_by(to, () => usual_times(@scenario.city, to))[from] is none {
+    fail Problem { message: "no route leads from {start} to {end}" }
+  }
+
+  Journey { from, guide }
+}
+
+fn Parser.add_flow(edit self, journey: Journey, first: Time, last: Time, gap: Seconds) {
+  if last < first {
+    fail Problem { message: "the last driver can't leave before the first" }
+  }
+
+  if gap == 0 {
+    fail Problem { message: "drivers have to leave at least a second apart" }
+  }
+
+  @scenario.flows.push(Flow { journey, first, last, gap })
 }
 
 fn Parser.add_street(

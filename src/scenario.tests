@@ -59,7 +59,7 @@ test "events are sorted by time, and keep their order within a second" {
 }
 
 test complaint {
-  "tunnel A B 5s"               => "4: expected road, bridge, destination, sign, outage or a time"
+  "tunnel A B 5s"               => "4: expected road, bridge, destination, sign, outage, drivers or a time"
   "8 cancel Lock barge"         => "4: expected a time such as 08:05 or 08:05:30, and not 8"
   "8:00"                        => "4: expected announce, extend or cancel after the time"
   "8:00 announce Lock tug 9:00" => "4: expected TIME announce BRIDGE OPENING START END"
@@ -77,4 +77,34 @@ test "a junction or a bridge can have an outage" {
   expect complaint("outage Lock 0:01") == "4: expected outage NAME START END"
   expect complaint("outage Pier 0:01 0:02") == "4: there's no junction or bridge named Pier"
   expect complaint("outage Lock 0:01 0:01") == "4: an outage has to end after it starts"
+}
+
+test "drivers lines keep their order, and may come before their streets and destinations" {
+  day = """
+    drivers Quay Market 0:02 0:02 24h
+    drivers Market Quay 0:01 0:03:30 45s
+    destination Market
+
+    """
+  expect parse(day + streets).flows == [
+    Flow { journey: Journey { from: 1, guide: 0 }, first: 120, last: 120, gap: 86_400 },
+    Flow { journey: Journey { from: 0, guide: 1 }, first: 60, last: 210, gap: 45 },
+  ]
+}
+
+test complaint {
+  "drivers Market Quay 8:00 9:00"       => "4: expected drivers FROM TO FIRST LAST GAP"
+  "drivers Lock Quay 8:00 9:00 1m"      => "4: there's no junction named Lock"
+  "drivers Market Pier 8:00 9:00 1m"    => "4: there's no junction named Pier"
+  "drivers Quay Market 8:00 9:00 1m"    => "4: Market isn't a destination"
+  "drivers Quay Quay 8:00 9:00 1m"      => "4: drivers can't start at their destination"
+  "drivers Market Quay 8:00:01 8:00 1m" => "4: the last driver can't leave before the first"
+  "drivers Market Quay 8:00 8:00 0s"    => "4: drivers have to leave at least a second apart"
+  "drivers Market Quay 8:00 9 1m"       => "4: expected a time such as 08:05 or 08:05:30, and not 9"
+}
+
+test "drivers need a route, which can't go against a one-way street" {
+  line = "drivers Yard Quay 8:00 9:00 1m\n"
+  expect complaint(line + "road Market Yard 1m oneway") == "4: no route leads from Yard to Quay"
+  expect complaint(line + "road Yard Market 1m oneway") == "accepted"
 }
