@@ -142,15 +142,16 @@ pub fn Model.new(scenario: Scenario, now: Int) -> Model {
   Model { city: scenario.city, closures }
 }
 
+pub fn Model.is_open(self, bridge: Int, time: Int) -> Bool {
+  @closures.any(each => each.bridge == bridge and each.start <= time < each.end)
+}
+
 pub fn Model.drive(self, roads: [Int], departure: Int) -> Int {
   var time = departure
   for number in roads {
     road = @city.roads[number]
     time += road.approach
-    while @closures.any(each => road.bridge == each.bridge and each.start <= time < each.end) {
-      time += 1
-    }
-
+    while road.bridge is some(bridge) and @is_open(bridge, time) { time += 1 }
     time += road.beyond
   }
 
