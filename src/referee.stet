@@ -152,7 +152,8 @@ pub fn Referee.judge(
   Finding { grade, seconds: (advice.arrival - actual).abs() }
 }
 
-fn Referee.best_of(self, bridges: [Bridge], journey: Journey, now: Int) -> Trip {
+// For a journey that has a route.
+pub fn Referee.best_of(self, bridges: [Bridge], journey: Journey, now: Int) -> Trip {
   @best_trip(bridges, journey, now) else panic("an opening only delays a trip")
 }
 

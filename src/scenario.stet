@@ -14,6 +14,13 @@ pub data Event { time: Time, bridge: Size, opening: Text, order: Order }
 pub data Flow { journey: Journey, first: Time, last: Time, gap: Seconds }
   where first <= last and gap >= 1
 
+// Its departures from `start` until just before `end`.
+pub fn Flow.departures(self, start: Time, end: Time) -> List<Int> {
+  List
+    .filled_by((@last - @first) / @gap + 1, earlier => @first + earlier * @gap)
+    .filter(time => start <= time < end)
+}
+
 // The events are in order of time, and their bridges accept them all.
 pub data Scenario {
   city: City,

@@ -1,5 +1,7 @@
-// Watches the signs through a simulated day, and records how their advice compares.
+// Watches the signs through a simulated day, and records how their advice compares and how the
+// drivers fare.
 import ./advice { Advice }
+import ./fleet { Fleet, FlowLog }
 import ./network { Faults, Traffic }
 import ./referee { Finding, Grade, Journey, Referee }
 import ./scenario { Scenario }
@@ -24,11 +26,18 @@ pub data Survey {
   tallies: List<Tally>,        // in the order of Grade.all
   settled_at: List<Int> = [],  // for each event, until one that the day ended too soon for
   traffic: Traffic = Traffic {},
+  flows: List<FlowLog> = [],
 }
 
-pub fn run(scenario: Scenario, faults: Faults, window: Window) -> Survey {
+pub fn run(
+  scenario: Scenario,
+  faults: Faults,
+  window: Window,
+  keeps_routes: Bool = false,
+) -> Survey {
   var simulation = Simulation.new(scenario, faults)
   simulation.warm_up()
+  var fleet = Fleet.new(scenario, simulation, window.start, window.end, keeps_routes)
 
   referee = Referee.new(scenario.city)
   var survey = Survey { end: window.end, logs: [], tallies: List.filled(Grade.all.size, Tally {}) }
@@ -42,6 +51,7 @@ pub fn run(scenario: Scenario, faults: Faults, window: Window) -> Survey {
 
   for now in 0..window.end {
     simulation.run_through(now)
+    fleet.pass_junctions(simulation)
     is_settled = simulation.is_settled()
     while is_settled
         and scenario.events.get(survey.settled_at.size) is some(event)
@@ -55,6 +65,7 @@ pub fn run(scenario: Scenario, faults: Faults, window: Window) -> Survey {
   }
 
   survey.traffic = simulation.network.traffic
+  survey.flows = fleet.finish(referee)
   survey
 }
 
