@@ -91,3 +91,52 @@ test "a wrong reading is a failure only if news had settled" {
     expect check_promises(results) fails Failure { exit_code: 1, .. }
   }
 }
+
+// On a perfect network, the report is the one that the day has with no drivers, and then
+// `sections`.
+fn expect_added(input: Str, options: Str, sections: Str) {
+  command = "- --loss 0 --duplicates 0 --max-delay 1s {options}"
+  no_drivers = input.lines().filter(line => not line.starts_with("drivers")).join("\n")
+  with_tool(() => {
+    rest = run_command(command, input: no_drivers).stdout
+    expect run_command(command, input: input)
+      == CommandResult { exit_code: 0, stdout: "{rest}\n{sections}\n" }
+  })
+}
+
+test "a sign that's cut off helps only those who pass once it has heard" with scenarios {
+  input = """
+    road Home Market 2m
+    bridge Lock Market Quay 40s 20s
+    road Market Mill 3m
+    road Mill Quay 3m
+    destination Quay
+    sign Market
+    outage Market 07:00 08:05
+    07:30 announce Lock barge 08:00 08:12
+    drivers Market Quay 07:30 08:29:59 1s
+    """
+  sections = """
+    Drivers
+    from    to    drivers  helped  harmed  with signs  no signs   hindsight  worst harm
+    Market  Quay    3,600      79       0  131h13m20s    132h6m  107h32m30s           -
+    all     -       3,600      79       0  131h13m20s    132h6m  107h32m30s           -
+    """
+  expect_added(input, "", sections)
+}
+
+test "a bad drivers line is refused with its number" with scenarios {
+  city = """
+    road Home Market 2m
+    bridge Lock Market Quay 40s 20s
+    road Market Mill 3m
+    road Mill Quay 3m
+    destination Quay
+    """
+  with_tool(() => {
+    expect run_command("-", input: "{city}\ndrivers Home Mill 08:00 09:00 1m\n")
+      == refusal("line 6: Mill isn't a destination")
+    cut_off = "drivers Yard Quay 08:00 09:00 1m\n{city}\nroad Mill Yard 1m oneway\n"
+    expect run_command("-", input: cut_off) == refusal("line 1: no route leads from Yard to Quay")
+  })
+}

@@ -1,8 +1,9 @@
-// Prints a survey: the bridges' news, each sign's day, and the totals.
+// Prints a survey: the bridges' news, each sign's day, the totals, and how the drivers fared.
 import unicode
 import ./arrivals { Hop }
 import ./city { City }
-import ./referee { Finding, Grade }
+import ./fleet { FlowLog, Outcome }
+import ./referee { Finding, Grade, Journey }
 import ./scenario { Event, Scenario }
 import ./survey { Period, SignLog, Survey }
 import ./times { format_length, format_time }
@@ -13,6 +14,7 @@ pub fn format_report(scenario: Scenario, survey: Survey) -> Text {
   if not events.is_empty() { sections.push(news_section(scenario.city, events, survey)) }
   for log in survey.logs { sections.push(sign_section(scenario.city, log)) }
   sections.push(totals_section(survey))
+  if not survey.flows.is_empty() { sections.push(drivers_section(scenario.city, survey.flows)) }
   sections.join("\n")
 }
 
@@ -98,7 +100,7 @@ fn totals_section(survey: Survey) -> Text {
   var rows: List<List<Text>> = [["readings", "news settled", "news spreading", "worst error"]]
   for grade in Grade.all {
     tally = survey.tallies[Int(grade)]
-    worst = if tally.worst == 0 { "-" } else { format_length(tally.worst) }
+    worst = describe_worst(tally.worst)
     rows.push([label(grade), tally.settled.with_commas(), tally.spreading.with_commas(), worst])
   }
 
@@ -107,4 +109,73 @@ fn totals_section(survey: Survey) -> Text {
     + unicode.format_table(rows, [:left, :right, :right, :right])
     + "Messages: {traffic.sent.with_commas()} sent, {traffic.duplicated.with_commas()} duplicated, "
     + "{traffic.lost.with_commas()} lost\n"
+}
+
+fn describe_worst(seconds: Int) -> Text {
+  if seconds == 0 { "-" } else { format_length(seconds) }
+}
+
+// What some drivers' trips add up to.
+data Summary {
+  drivers: Int = 0,
+  helped: Int = 0,
+  harmed: Int = 0,
+  with_signs: Int = 0,
+  no_signs: Int = 0,
+  hindsight: Int = 0,
+  worst_harm: Int = 0,
+}
+
+fn Summary.add(edit self, outcome: Outcome) {
+  harm = outcome.with_signs - outcome.no_signs
+  @drivers += 1
+  if harm < 0 { @helped += 1 }
+  if harm > 0 { @harmed += 1 }
+  @with_signs += outcome.with_signs
+  @no_signs += outcome.no_signs
+  @hindsight += outcome.hindsight
+  @worst_harm = max(@worst_harm, harm)
+}
+
+fn Summary.cells(self) -> List<Text> {
+  [@drivers, @helped, @harmed].map(count => count.with_commas())
+    + [@with_signs, @no_signs, @hindsight].map(format_length)
+    + [describe_worst(@worst_harm)]
+}
+
+fn drivers_section(city: City, flows: [FlowLog]) -> Text {
+  var rows: List<List<Text>> = [
+    [
+      "from", "to", "drivers", "helped", "harmed", "with signs", "no signs", "hindsight",
+      "worst harm",
+    ],
+  ]
+
+  var everyone = Summary {}
+  for flow in flows {
+    var summary = Summary {}
+    for outcome in flow.outcomes {
+      summary.add(outcome)
+      everyone.add(outcome)
+    }
+
+    rows.push(journey_cells(city, flow.journey) + summary.cells())
+  }
+
+  rows.push(["all", "-"] + everyone.cells())
+  "Drivers\n" + unicode.format_table(rows, [
+    :left,
+    :left,
+    :right,
+    :right,
+    :right,
+    :right,
+    :right,
+    :right,
+    :right,
+  ])
+}
+
+fn journey_cells(city: City, journey: Journey) -> List<Text> {
+  [city.junctions[journey.from], city.junctions[city.destinations[journey.guide]]]
 }
