@@ -18,6 +18,7 @@ data Options {
   from: TimeOfDay = TimeOfDay { time: 0 },     // when to start reading the signs
   until: TimeOfDay = TimeOfDay { time: day },  // when to stop
   step: Length = Length { seconds: 1 },        // the time between readings
+  trips: Bool,                                 // list each driver's trip
 } where from.time < until.time, "--from has to be before --until"
 
 Options is cli.Cli {
@@ -78,8 +79,8 @@ fn run(options: Options) {
   }
 
   window = Window { start: options.from.time, end: options.until.time, step: options.step.seconds }
-  results = survey.run(today, faults, window)
-  io.with_stdout(add => add(format_report(today, results))) catch e {
+  results = survey.run(today, faults, window, keeps_routes: options.trips)
+  io.with_stdout(add => add(format_report(today, results, lists_trips: options.trips))) catch e {
     fail Failure { exit_code: 3, message: "the output is incomplete: {e}" }
   }
 

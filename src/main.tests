@@ -140,3 +140,157 @@ test "a bad drivers line is refused with its number" with scenarios {
     expect run_command("-", input: cut_off) == refusal("line 1: no route leads from Yard to Quay")
   })
 }
+
+test "a driver takes the route that a sign shows in the second that they pass it" with scenarios {
+  input = """
+    road Home Market 2m
+    bridge Lock Market Quay 40s 20s
+    road Market Mill 3m
+    road Mill Quay 3m
+    destination Quay
+    sign Market
+    07:30 announce Lock barge 08:00 08:12
+    drivers Home Quay 07:57:19 07:57:20 1s
+    drivers Market Quay 08:06:20 08:12 2m30s
+    """
+  sections = """
+    Drivers
+    from    to    drivers  helped  harmed  with signs  no signs  hindsight  worst harm
+    Home    Quay        2       1       0         11m       18m        11m           -
+    Market  Quay        3       0       0      10m30s    10m30s     10m30s           -
+    all     -           5       1       0      21m30s    28m30s     21m30s           -
+
+    Trips
+    from    to    leaves    with signs  no signs  hindsight  route
+    Home    Quay  07:57:19          3m        3m         3m  Market [Lock] Quay
+    Home    Quay  07:57:20          8m       15m         8m  Market Mill Quay
+    Market  Quay  08:06:20          6m        6m         6m  [Lock 5m] Quay
+    Market  Quay  08:08:50       3m30s     3m30s      3m30s  [Lock 2m30s] Quay
+    Market  Quay  08:11:20          1m        1m         1m  [Lock] Quay
+    """
+  expect_added(input, "--trips", sections)
+}
+
+test "a last-second extension holds a driver, and a cancellation frees them" with scenarios {
+  input = """
+    road Home Market 2m
+    bridge Lock Market Quay 40s 20s
+    road Market Mill 3m
+    road Mill Quay 3m
+    destination Quay
+    sign Market
+    07:30 announce Lock barge 08:00 08:04
+    08:04 extend Lock barge 08:20
+    08:07 cancel Lock barge
+    drivers Market Quay 08:01 08:05 2m
+    """
+  sections = """
+    Drivers
+    from    to    drivers  helped  harmed  with signs  no signs  hindsight  worst harm
+    Market  Quay        3       0       1      16m40s       13m     12m40s       3m40s
+    all     -           3       0       1      16m40s       13m     12m40s       3m40s
+
+    Trips
+    from    to    leaves    with signs  no signs  hindsight  route
+    Market  Quay  08:01:00       6m20s     6m20s         6m  [Lock 5m20s] Quay
+    Market  Quay  08:03:00       4m20s     4m20s      4m20s  [Lock 3m20s] Quay
+    Market  Quay  08:05:00          6m     2m20s      2m20s  Mill Quay
+    """
+  expect_added(input, "--trips", sections)
+}
+
+test "a later sign can turn a driver back" with scenarios {
+  input = """
+    road Home Market 1m
+    bridge Lock Market Quay 40s 20s
+    road Home Quay 5m
+    destination Quay
+    08:00:30 announce Lock tug 08:01 08:21
+    drivers Home Quay 08:00 08:01 1m
+    """
+  sections = """
+    Drivers
+    from  to    drivers  helped  harmed  with signs  no signs  hindsight  worst harm
+    Home  Quay        2       2       0         12m    41m40s        10m           -
+    all   -           2       2       0         12m    41m40s        10m           -
+
+    Trips
+    from  to    leaves    with signs  no signs  hindsight  route
+    Home  Quay  08:00:00          7m    21m20s         5m  Market Home Quay
+    Home  Quay  08:01:00          5m    20m20s         5m  Quay
+    """
+  expect_added(input, "--trips", sections)
+}
+
+test "a driver keeps to a route where there's no sign" with scenarios {
+  input = """
+    road Home Market 1m
+    bridge Lock Market Quay 40s 20s
+    road Home Quay 5m
+    destination Quay
+    sign Home
+    08:00:30 announce Lock tug 08:01 08:21
+    drivers Home Quay 08:00:31 08:00:32 1s
+    """
+  sections = """
+    Drivers
+    from  to    drivers  helped  harmed  with signs  no signs  hindsight  worst harm
+    Home  Quay        2       1       0      25m49s    41m37s        10m           -
+    all   -           2       1       0      25m49s    41m37s        10m           -
+
+    Trips
+    from  to    leaves    with signs  no signs  hindsight  route
+    Home  Quay  08:00:31      20m49s    20m49s         5m  Market [Lock 18m49s] Quay
+    Home  Quay  08:00:32          5m    20m48s         5m  Quay
+    """
+  expect_added(input, "--trips", sections)
+}
+
+test "after --until the signs are dark, and the bridges carry on" with scenarios {
+  input = """
+    road Home Market 2m
+    bridge Lock Market Quay 40s 20s
+    road Market Mill 3m
+    road Mill Quay 3m
+    destination Quay
+    sign Market
+    07:30 announce Lock barge 08:02 08:20
+    08:15 extend Lock barge 08:25
+    drivers Home Quay 07:58 08:10 1m
+    drivers Mill Quay 09:00 09:00 1s
+    """
+  sections = """
+    Drivers
+    from  to    drivers  helped  harmed  with signs  no signs  hindsight  worst harm
+    Home  Quay        4       2       0     1h1m40s  1h35m20s        32m           -
+    Mill  Quay        0       0       0          0s        0s         0s           -
+    all   -           4       2       0     1h1m40s  1h35m20s        32m           -
+
+    Trips
+    from  to    leaves    with signs  no signs  hindsight  route
+    Home  Quay  08:00:00          8m    25m20s         8m  Market Mill Quay
+    Home  Quay  08:01:00          8m    24m20s         8m  Market Mill Quay
+    Home  Quay  08:02:00      23m20s    23m20s         8m  Market [Lock 20m20s] Quay
+    Home  Quay  08:03:00      22m20s    22m20s         8m  Market [Lock 19m20s] Quay
+    """
+  expect_added(input, "--from 08:00 --until 08:04 --every 10m --trips", sections)
+}
+
+test "if nobody takes part, the trips have just their headings" with scenarios {
+  sections = """
+    Drivers
+    from    to    drivers  helped  harmed  with signs  no signs  hindsight  worst harm
+    Market  Quay        0       0       0          0s        0s         0s           -
+    all     -           0       0       0          0s        0s         0s           -
+
+    Trips
+    from  to  leaves  with signs  no signs  hindsight  route
+    """
+  expect_added("{lock}\ndrivers Market Quay 00:10 00:20 1s", "--until 00:10 --trips", sections)
+}
+
+test "with no drivers line, --trips adds nothing" with scenarios {
+  with_tool(() => {
+    expect run_command("lock --until 00:10 --trips") == run_command("lock --until 00:10")
+  })
+}

@@ -2,19 +2,25 @@
 import unicode
 import ./arrivals { Hop }
 import ./city { City }
+import ./driver { Leg }
 import ./fleet { FlowLog, Outcome }
 import ./referee { Finding, Grade, Journey }
 import ./scenario { Event, Scenario }
 import ./survey { Period, SignLog, Survey }
 import ./times { format_length, format_time }
 
-pub fn format_report(scenario: Scenario, survey: Survey) -> Text {
+// To list the trips, the survey has to have kept their routes.
+pub fn format_report(scenario: Scenario, survey: Survey, lists_trips: Bool = false) -> Text {
   var sections = List<Text>()
   events = scenario.events.filter(event => event.time < survey.end)
   if not events.is_empty() { sections.push(news_section(scenario.city, events, survey)) }
   for log in survey.logs { sections.push(sign_section(scenario.city, log)) }
   sections.push(totals_section(survey))
-  if not survey.flows.is_empty() { sections.push(drivers_section(scenario.city, survey.flows)) }
+  if not survey.flows.is_empty() {
+    sections.push(drivers_section(scenario.city, survey.flows))
+    if lists_trips { sections.push(trips_section(scenario.city, survey.flows)) }
+  }
+
   sections.join("\n")
 }
 
@@ -64,12 +70,20 @@ fn advice_cells(city: City, period: Period) -> List<Text> {
   [advice.verdict.name, trip, describe_route(city, advice.route)]
 }
 
-// The bridges, in brackets, and the junctions that a driver passes after the sign.
 fn describe_route(city: City, route: [Hop]) -> Text {
+  describe_legs(city, route.map(hop => Leg { hop }))
+}
+
+// The bridges, in brackets with any wait, and the junctions that a driver passes after the first.
+fn describe_legs(city: City, legs: [Leg]) -> Text {
   var words = List<Text>()
-  for hop in route {
-    if city.roads[hop.road].bridge is some(bridge) { words.push("[{city.bridges[bridge]}]") }
-    words.push(city.junctions[hop.to])
+  for leg in legs {
+    if city.roads[leg.hop.road].bridge is some(bridge) {
+      wait = if leg.wait == 0 { "" } else { " {format_length(leg.wait)}" }
+      words.push("[{city.bridges[bridge]}{wait}]")
+    }
+
+    words.push(city.junctions[leg.hop.to])
   }
 
   words.join(" ")
@@ -178,4 +192,25 @@ fn drivers_section(city: City, flows: [FlowLog]) -> Text {
 
 fn journey_cells(city: City, journey: Journey) -> List<Text> {
   [city.junctions[journey.from], city.junctions[city.destinations[journey.guide]]]
+}
+
+fn trips_section(city: City, flows: [FlowLog]) -> Text {
+  var rows: List<List<Text>> = [
+    ["from", "to", "leaves", "with signs", "no signs", "hindsight", "route"],
+  ]
+  for flow in flows {
+    for outcome in flow.outcomes {
+      rows.push(
+        journey_cells(city, flow.journey) + [
+          format_time(outcome.departure),
+          format_length(outcome.with_signs),
+          format_length(outcome.no_signs),
+          format_length(outcome.hindsight),
+          describe_legs(city, outcome.legs),
+        ]
+      )
+    }
+  }
+
+  "Trips\n" + unicode.format_table(rows, [:left, :left, :left, :right, :right, :right])
 }
