@@ -294,3 +294,30 @@ test "with no drivers line, --trips adds nothing" with scenarios {
     expect run_command("lock --until 00:10 --trips") == run_command("lock --until 00:10")
   })
 }
+
+// Each junction is cut off once it has heard from its own bridge, so it sends drivers to the other.
+test "a driver whom two signs send back and forth arrives once they're dark" with scenarios {
+  input = """
+    road Market Mill 1m
+    bridge Lock Market Quay 10s 10s
+    bridge Swing Mill Quay 10s 10s
+    destination Quay
+    00:00:10 announce Lock barge 00:01 00:20
+    00:00:10 announce Swing yacht 00:01 00:30
+    outage Market 00:00:12 01:00
+    outage Mill 00:00:12 01:00
+    drivers Market Quay 00:01 00:02 1m
+    """
+  sections = """
+    Drivers
+    from    to    drivers  helped  harmed  with signs  no signs  hindsight  worst harm
+    Market  Quay        2       0       1      47m20s    37m20s     37m20s         10m
+    all     -           2       0       1      47m20s    37m20s     37m20s         10m
+
+    Trips
+    from    to    leaves    with signs  no signs  hindsight  route
+    Market  Quay  00:01:00      29m10s    19m10s     19m10s  Mill Market Mill [Swing 25m50s] Quay
+    Market  Quay  00:02:00      18m10s    18m10s     18m10s  Mill Market [Lock 15m50s] Quay
+    """
+  expect_added(input, "--until 00:04 --trips", sections)
+}

@@ -1,5 +1,6 @@
 #!/bin/sh
 # Runs a busy day in a grid of 400 junctions, with 15 bridges, 300 openings and a sign everywhere.
+# Then runs it again with 50,000 drivers, which should add only a second or so.
 set -eu
 
 awk 'function clock(t) { return sprintf("%d:%02d:%02d", t / 3600, t / 60 % 60, t % 60) }
@@ -29,3 +30,15 @@ BEGIN {
 [ "$(grep -c 'not by the end' out)" = 0 ]
 grep -q '  detour  ' out
 grep -q '  wait  ' out
+
+awk 'BEGIN {
+  split("J0_0 J19_19 J10_10", destinations)
+  for (n = 0; n < 100; n++) {
+    print "drivers", "J" n % 20 "_" 1 + 4 * int(n / 20), destinations[1 + n % 3], "0:00 23:35 170s"
+  }
+}' | cat city - > study
+
+timeout 60 "$PROGRAM" study --every 5m --trips > studied
+head -n "$(wc -l < out)" studied | cmp - out
+grep -Eq '^all +- +50,000 +[1-9]' studied
+[ "$(sed '1,/^Trips$/d' studied | grep -c '^J')" = 50000 ]
