@@ -3,6 +3,7 @@ import ./advice { Advice }
 import ./arrivals { Hop }
 import ./bridge { Bridge }
 import ./city { City, Road }
+import ./trips { is_open_to_boats }
 
 // A road that has been driven, and the wait at its bridge.
 pub data Leg { hop: Hop, wait: Int = 0 }
@@ -14,8 +15,13 @@ pub type Driver {
   route: Frozen<List<Hop>>,  // Thousands of drivers may start with the same one.
   hops_done: Size = 0,
 }
+  claim @hops_done <= @route.value.size
+
+pub spec fn Driver.ahead(self) -> [Hop] { @route.value[@hops_done..] }
 
 pub fn Driver.new(junction: Size, time: Int, route: Frozen<List<Hop>>) -> Driver {
+  claim result.junction == junction and result.time == time and result.ahead() == route.value
+
   Driver { junction, time, route }
 }
 
@@ -23,6 +29,9 @@ pub fn Driver.has_arrived(self) -> Bool { @hops_done == @route.value.size }
 
 // Takes the whole route that a sign shows, if it shows one.
 pub fn Driver.follow(edit self, take sign: Advice?) {
+  claim @junction == old @junction and @time == old @time
+  claim @ahead() == if old sign is some(shown) { shown.route } else { (old self).ahead() }
+
   advice = take sign else return
   @route = Frozen.of(advice.route)
   @hops_done = 0
@@ -31,6 +40,15 @@ pub fn Driver.follow(edit self, take sign: Advice?) {
 // Drives to the next junction.
 pub fn Driver.drive_on(edit self, city: City, bridges: [Bridge]) -> Leg {
   require not @has_arrived()
+  claim (old self).ahead().first() == result.hop and @ahead() == (old self).ahead()[1..]
+  claim city.roads.get(result.hop.road) is some(taken)
+    and @junction == taken.to
+    and result.wait >= 0
+    and @time == old @time + taken.seconds() + result.wait
+    and not is_open_to_boats(taken, bridges, @time - taken.beyond)
+    and every second in old @time + taken.approach..@time - taken.beyond {
+      is_open_to_boats(taken, bridges, second)
+    }
 
   hop = @route.value[@hops_done]
   road = city.roads[hop.road]

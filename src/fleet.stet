@@ -5,9 +5,11 @@ import ./city { City }
 import ./driver { Driver, Leg }
 import ./hindsight { real_bridges }
 import ./referee { Journey, Referee }
+import ./routes { is_simple_route }
 import ./scenario { Scenario }
 import ./simulation { Simulation }
 import ./times { Time }
+import ./trips { Stop, is_real_trip }
 
 // One driver's three trip lengths. `legs` is the trip with signs, or empty if routes aren't kept.
 pub data Outcome { departure: Int, with_signs: Int, no_signs: Int, hindsight: Int, legs: List<Leg> }
@@ -16,22 +18,114 @@ pub data Outcome { departure: Int, with_signs: Int, no_signs: Int, hindsight: In
 // The drivers of one scenario line, in order of departure.
 pub data FlowLog { journey: Journey, outcomes: List<Outcome> = [] }
 
-data Car { flow: Size, departure: Int, no_signs: Int, driver: Driver, legs: List<Leg> = [] }
+// Each length with signs is that of a real trip to the destination. If routes are kept, it's the
+// one that's listed.
+pub spec fn FlowLog.has_real_trips(
+  self,
+  city: City,
+  bridges: [Bridge],
+  keeps_routes: Bool,
+) -> Bool {
+  every outcome in @outcomes { outcome.is_real(city, bridges, @journey, keeps_routes) }
+}
+
+spec data Trail { legs: List<Leg> }
+
+spec fn Outcome.is_real(
+  self,
+  city: City,
+  bridges: [Bridge],
+  journey: Journey,
+  keeps_route: Bool,
+) -> Bool {
+  destination = city.destinations.get(journey.guide) else return false
+  start = Stop { junction: journey.from, time: @departure }
+  end = Stop { junction: destination, time: @departure + @with_signs }
+  any driven: Trail {
+    is_real_trip(city, bridges, start, driven.legs, end)
+      and (driven.legs == @legs or not keeps_route)
+  }
+}
+
+data Car {
+  flow: Size,
+  departure: Int,
+  no_signs: Int,
+  driver: Driver,
+  legs: List<Leg> = [],
+  driven: ProofOnly<Trail> = proof_only(Trail { legs: [] }),  // the legs, even if they aren't kept
+}
+
+// It got where it is by a real trip, and the rest of its route leads to its destination.
+spec fn Car.is_on_course(
+  self,
+  city: City,
+  bridges: [Bridge],
+  journey: Journey,
+  keeps_route: Bool,
+) -> Bool {
+  destination = city.destinations.get(journey.guide) else return false
+  start = Stop { junction: journey.from, time: @departure }
+  here = Stop { junction: @driver.junction, time: @driver.time }
+  is_real_trip(city, bridges, start, @driven.legs, here)
+    and is_simple_route(city, @driver.junction, @driver.ahead(), destination)
+    and (@driven.legs == @legs or not keeps_route)
+}
 
 fn Car.drive_on(edit self, city: City, bridges: [Bridge], keeps_route: Bool) {
+  claim @flow == old @flow
+  claim every journey: Journey {
+    if (old self).is_on_course(city, bridges, journey, keeps_route) {
+      @is_on_course(city, bridges, journey, keeps_route)
+    }
+  }
+
   leg = @driver.drive_on(city, bridges)
+  @driven = proof_only(Trail { legs: @driven.legs + [leg] })
   if keeps_route { @legs.push(leg) }
 }
 
-pub type Fleet {
+fn Car.finish(
+  take self,
   city: City,
-  bridges: List<Bridge>,
+  bridges: [Bridge],
+  keeps_route: Bool,
+  hindsight: Int,
+) -> Outcome {
+  claim every journey: Journey {
+    if (old self).is_on_course(city, bridges, journey, keeps_route) {
+      result.is_real(city, bridges, journey, keeps_route)
+    }
+  }
+
+  while not @driver.has_arrived() {
+    invariant every journey: Journey {
+      if (old self).is_on_course(city, bridges, journey, keeps_route) {
+        @is_on_course(city, bridges, journey, keeps_route)
+      }
+    }
+
+    @drive_on(city, bridges, keeps_route)
+  }
+
+  with_signs = @driver.time - @departure
+  Outcome { departure: @departure, with_signs, no_signs: @no_signs, hindsight, legs: take @legs }
+}
+
+pub type Fleet {
+  pub readonly city: City,
+  pub readonly bridges: List<Bridge>,
+  pub readonly keeps_routes: Bool,  // A route can be very long, if signs send it back and forth.
   signs: Set<Size>,
-  keeps_routes: Bool,  // A route can be very long, if signs send a driver back and forth.
   logs: List<FlowLog> = [],
   cars: List<Car> = [],
   due: Map<Int, List<Size>> = Map(),  // the cars under way, by when they reach their next junction
 }
+  claim every log in @logs { log.outcomes.size == 0 }
+  claim every car in @cars {
+    car.flow < @logs.size
+      and car.is_on_course(@city, @bridges, @logs[car.flow].journey, @keeps_routes)
+  }
 
 // The drivers who leave from `start` until just before `end`. The simulation has to be warmed up
 // and not yet run, since that's when its signs show the usual routes.
@@ -42,6 +136,10 @@ pub fn Fleet.new(
   end: Time,
   keeps_routes: Bool,
 ) -> Fleet {
+  proved require simulation.city == scenario.city
+  claim result.city == scenario.city and result.keeps_routes == keeps_routes
+  claim identical(result.bridges, real_bridges(scenario))
+
   var fleet = Fleet {
     city: scenario.city,
     bridges: real_bridges(scenario),
@@ -68,6 +166,8 @@ pub fn Fleet.new(
 // Call this after each second of the simulation. Each driver who is at a junction then reads its
 // sign, if it has one, and sets off for the next.
 pub fn Fleet.pass_junctions(edit self, simulation: Simulation) {
+  proved require simulation.city == @city
+
   numbers = @due.swap_remove(simulation.now()) else return
   for number in numbers {
     edit car = @cars[number]
@@ -82,19 +182,15 @@ pub fn Fleet.pass_junctions(edit self, simulation: Simulation) {
 
 // The signs go dark, and each driver finishes the route that they have.
 pub fn Fleet.finish(take self, referee: Referee) -> List<FlowLog> {
-  var logs = take @logs
-  for edit car in @cars {
-    while not car.driver.has_arrived() { car.drive_on(@city, @bridges, @keeps_routes) }
+  claim every log in result {
+    log.has_real_trips(old @city, old @bridges, old @keeps_routes)
+  }
 
+  var logs = take @logs
+  for car in take @cars {
     edit log = logs[car.flow]
-    best = referee.best_of(@bridges, log.journey, car.departure)
-    log.outcomes.push(Outcome {
-      departure: car.departure,
-      with_signs: car.driver.time - car.departure,
-      no_signs: car.no_signs,
-      hindsight: best.arrival - car.departure,
-      legs: replace(edit car.legs, []),
-    })
+    hindsight = referee.best_of(@bridges, log.journey, car.departure).arrival - car.departure
+    log.outcomes.push(car.finish(@city, @bridges, @keeps_routes, hindsight))
   }
 
   logs

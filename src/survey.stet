@@ -2,6 +2,7 @@
 // drivers fare.
 import ./advice { Advice }
 import ./fleet { Fleet, FlowLog }
+import ./hindsight { real_bridges }
 import ./network { Faults, Traffic }
 import ./referee { Finding, Grade, Journey, Referee }
 import ./scenario { Scenario }
@@ -35,6 +36,10 @@ pub fn run(
   window: Window,
   keeps_routes: Bool = false,
 ) -> Survey {
+  claim every flow in result.flows {
+    flow.has_real_trips(scenario.city, real_bridges(scenario), keeps_routes)
+  }
+
   var simulation = Simulation.new(scenario, faults)
   simulation.warm_up()
   var fleet = Fleet.new(scenario, simulation, window.start, window.end, keeps_routes)
