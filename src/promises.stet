@@ -4,8 +4,9 @@ import ./advice { advise }
 import ./arrivals { Hop }
 import ./routes { is_simple_route }
 import ./settled {
-  World, acknowledged_means_settled, length, news_spares_the_undelayed, nothing_beats_the_sign,
-  the_sign_keeps_its_word, the_sign_wins_ties, the_word_is_right, wins_tie, world_of,
+  World, acknowledged_means_settled, end_of, later_table_agrees, length, news_spares_the_undelayed,
+  nothing_beats_the_sign, the_sign_keeps_its_word, the_sign_wins_ties, the_word_is_right, wins_tie,
+  world_of,
 }
 import ./simulation { Simulation }
 import ./times { clock_limit, end_of_time }
@@ -120,6 +121,44 @@ pub proof fn settled_news_spares_the_undelayed(
   acknowledged_means_settled(earlier, guide)
   acknowledged_means_settled(later, guide)
   news_spares_the_undelayed(before, after, start, now)
+}
+
+// A driver read a settled sign at `start`, and has since `driven` to the sign `here`, with no more
+// news. If the route `ahead` would arrive when the first sign said, then so does this sign's.
+// That's true of the first sign's own route, and so it stays true whichever signs the driver
+// passes.
+pub proof fn later_signs_keep_the_arrival(
+  first: Simulation,
+  later: Simulation,
+  start: Size,
+  here: Size,
+  guide: Size,
+  driven: [Hop],
+  ahead: [Hop],
+) {
+  require first.is_settled(),
+    later.is_settled(),
+    has_sign(first, start, guide),
+    has_sign(later, here, guide)
+
+  spec world = world_of(first, guide)
+
+  require world_of(later, guide).has_same_plans(world)
+  require here == end_of(start, driven), later.now() == world.drive(driven, world.now)
+
+  claim if first.read_sign(start, guide) is some(said)
+      and world.gets_there_at(start, driven + ahead, said.arrival) {
+    later.read_sign(here, guide) is some(advice)
+      and advice.arrival == said.arrival
+      and world.gets_there_at(start, driven + advice.route, said.arrival)
+  }
+
+  acknowledged_means_settled(first, guide)
+  acknowledged_means_settled(later, guide)
+  if first.read_sign(start, guide) is some(said)
+      and world.gets_there_at(start, driven + ahead, said.arrival) {
+    later_table_agrees(world, world_of(later, guide), start, driven, ahead)
+  }
 }
 
 // Even while news is spreading, a sign's route leads there by real roads, and passes no junction

@@ -1,5 +1,5 @@
 // The proof that settled signs are exact, in a city of any shape.
-part proofs/delivery, proofs/settled, proofs/ties, proofs/usual
+part proofs/delivery, proofs/later_signs, proofs/settled, proofs/ties, proofs/usual
 
 import ./advice { Verdict, advise }
 import ./arrivals { Hop, Table, leaving_later_is_never_earlier, passes }
@@ -223,4 +223,22 @@ pub proof fn news_spares_the_undelayed(before: World, after: World, start: Int, 
       one_route_is_first(after, start, route, was)
     }
   }
+}
+
+pub spec fn end_of(start: Int, route: [Hop]) -> Int { route.last()?.to else start }
+
+// It has the same map and destination, and no bridge has changed its plans.
+pub spec fn World.has_same_plans(self, other: World) -> Bool {
+  @city == other.city
+    and @guide == other.guide
+    and @bridges.size == other.bridges.size
+    and every number, bridge in @bridges {
+      every time: Int {
+        bridge.schedule.stops_traffic(time) == other.bridges[number].schedule.stops_traffic(time)
+      }
+    }
+}
+
+pub spec fn World.gets_there_at(self, start: Int, route: [Hop], arrival: Int) -> Bool {
+  @leads_there(start, route) and @drive(route, @now) == arrival
 }
