@@ -115,7 +115,7 @@ fn Car.finish(
 pub type Fleet {
   pub readonly city: City,
   pub readonly bridges: List<Bridge>,
-  pub readonly keeps_routes: Bool,  // A route can be very long, if signs send it back and forth.
+  pub readonly keeps_routes: Bool,  // A route can be very long, if two signs point at each other.
   signs: Set<Size>,
   logs: List<FlowLog> = [],
   cars: List<Car> = [],

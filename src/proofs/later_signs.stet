@@ -27,6 +27,8 @@ pub proof fn later_table_agrees(
   rest_can_be_replaced(first, start, driven, ahead, route, first.now)
   table_is_earliest(later, here, later.now, ahead)
   route_is_real(later, here, later.now)
+
+  // If the later table were earlier, this route would beat the first table.
   table_is_earliest(first, start, first.now, driven + route)
 }
 
