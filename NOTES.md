@@ -1,7 +1,9 @@
 # Notes
 
 ## Open questions about the spec
-None.
+- **Does a study that takes "seconds" also grade a sign at every junction in every second?** Here it
+  doesn't. 50,000 drivers add a few seconds at most, but grading 400 signs for three destinations
+  takes over a minute, as it does with no drivers. `--every 1m` avoids that, and changes no trip.
 
 ## Rules that must always hold
 1. No table says that leaving later gets me there earlier.

@@ -3,7 +3,8 @@
 Simulates a canal city whose road signs say whether waiting for a drawbridge beats driving around.
 Bridges announce, extend and cancel openings over a network that loses, repeats and reorders
 messages. Junctions trade tables of arrival time against departure time with their neighbors. The
-command prints each sign's advice through the day, beside the best route under full knowledge.
+command prints each sign's advice through the day, beside the best route under full knowledge. It
+can also send drivers through the city, and say what the signs save them.
 
     stet build
     tmp/main examples/canal.txt
@@ -45,6 +46,31 @@ A scenario has these lines in any order, and `#` starts a comment. Names are sin
 | `TIME extend BRIDGE OPENING END` | The opening will end later |
 | `TIME cancel BRIDGE OPENING` | The opening is called off, or stops at once if it has begun |
 | `outage NAME START END` | A junction or a bridge can't send or receive |
+| `drivers FROM TO FIRST LAST GAP` | A driver leaves for the destination TO at the time FIRST, and another after each length GAP, up to and including LAST |
+
+## Drivers
+
+With `drivers Station Hospital 07:00 18:00 1m` added to the example, its report ends with:
+
+    Drivers
+    from     to        drivers  helped  harmed  with signs   no signs  hindsight  worst harm
+    Station  Hospital      661      39       0   57h11m30s  65h41m30s  56h58m35s           -
+    all      -             661      39       0   57h11m30s  65h41m30s  56h58m35s           -
+
+Only those who leave at or after `--from`, and before `--until`, take part. Each has three trip
+lengths, which all include the waits for what the bridges really do:
+
+- **With signs:** the driver starts on the usual route, and takes the whole route of each sign that
+  they pass. From `--until` on the signs are dark, and drivers finish the route that they have.
+- **No signs:** the driver keeps to the usual route.
+- **Hindsight:** the quickest trip for someone who knows all that the bridges will do.
+
+A driver is helped or harmed if the signs get them there sooner or later than no signs would, and
+"worst harm" is the most that they cost any one driver. `--trips` adds a row for each driver, with
+the route that they drove and any wait beside its bridge, as in `Market [Lock 2m30s] Quay`.
+
+In a city of 400 junctions, 50,000 drivers add from under a second to about 5 s. `--every` makes no
+difference to them, so pass it for a study with many signs.
 
 ## How the nodes work
 
@@ -67,6 +93,10 @@ At all times:
 - A junction that has had a bridge's notice of a cancellation or an extension keeps it, whatever it
   receives later. Any junction ignores a table that a later one from that neighbor has overtaken.
 - A node keeps its last message on each subject until a receipt for it comes.
+- Each trip with signs leads to the driver's destination by real roads, and its length is just its
+  driving and its waits. It never crosses a bridge that's open to boats, or waits at one that isn't.
+  Working out from the scenario when each bridge is really open is only tested. This one is stated
+  in src/trips.stet, and claimed of `survey.run`.
 
 Once news has settled, which is when every message has been acknowledged and worked in:
 - No route beats a sign's, and its own route arrives in the very second that it says, including
@@ -77,14 +107,18 @@ Once news has settled, which is when every message has been acknowledged and wor
 - Your route is the one that you'd have had at any earlier settled moment, unless the news since
   then delays that route or has lifted a delay from the new one. That covers any mix of
   announcements, extensions and cancellations.
+- If you're on time for the arrival that one sign gave, a later sign gives the same arrival and a
+  route that makes it, provided that news is still settled and no bridge has changed its plans.
 
-The proofs go by the map and the plans that the bridges hold, and end at the advice that a sign gives.
-They don't show that a run ends or never panics, and they leave out trips of billions of years.
+The proofs about signs go by the map and the plans that the bridges hold, and end at the advice that a
+sign gives. No proof shows that a run ends or never panics, and they leave out trips of billions of
+years.
 
 Checked on every run:
 - The roads join junctions and bridges that exist, which the proofs need.
 - Each reading's route and arrival are compared with a direct search of the map for the earliest
   arrival with the least driving.
+- No trip, with signs or without, beats hindsight. The program would stop with a panic if one did.
 
 Only tested, most of it on random cities and faults against a slow model that tries every route:
 - Messages are sent again in time, and news does settle, even after a node is cut off for hours.
@@ -95,6 +129,10 @@ Only tested, most of it on random cities and faults against a slow model that tr
 - Junctions that aren't at a bridge learn of a cancellation only from tables. Once they've all heard
   of an opening, no arrival slips back while its cancellation spreads.
 - A day with 2,000 openings of one bridge is quick, whether they're apart, touch or overlap.
+- Just the right drivers take part, start on the usual route and read each sign in the right second.
+  Their lengths with no signs and with hindsight are right, and they change nothing else.
+- A driver who reads a settled sign does arrive when it said, if there's no more news until then.
+- A study of 50,000 drivers in 400 junctions is quick.
 - The reading of scenarios, and that each order reaches its bridge at its time or is refused.
 - The network's rates of faults, the direct search and its grades, the grouping of readings into
   periods, and the printed report.
