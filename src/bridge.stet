@@ -23,12 +23,12 @@ pub fn decide(schedule: Schedule, name: Text, order: Order, now: Int) -> Opening
       if schedule.openings.has(name) { fail Refusal.name_in_use }
       if start < now { fail Refusal.starts_in_past }
       if end <= start { fail Refusal.ends_too_soon }
-      :planned(start, end)
+      :planned(start, end, 0)
     }
     :extend(new_end) => {
-      (start, end) = unfinished(schedule, name, now)
+      (start, end, revision) = unfinished(schedule, name, now)
       if new_end <= end { fail Refusal.not_longer }
-      :planned(start, new_end)
+      :planned(start, new_end, revision + 1)
     }
     :cancel => {
       _ = unfinished(schedule, name, now)
@@ -37,12 +37,12 @@ pub fn decide(schedule: Schedule, name: Text, order: Order, now: Int) -> Opening
   }
 }
 
-// The start and end of an opening that can still be changed, which it can up to its last moment.
-fn unfinished(schedule: Schedule, name: Text, now: Int) -> (Time, Time) {
+// The plan for an opening that can still be changed, which it can up to its last moment.
+fn unfinished(schedule: Schedule, name: Text, now: Int) -> (Time, Time, Int) {
   opening = schedule.openings.get(name) else fail Refusal.unknown
-  :planned(start, end) = opening else fail Refusal.already_canceled
+  :planned(start, end, revision) = opening else fail Refusal.already_canceled
   if end < now { fail Refusal.already_over }
-  (start, end)
+  (start, end, revision)
 }
 
 pub type Bridge {
@@ -75,12 +75,12 @@ pub fn Bridge.carry_out(edit self, name: Text, order: Order, now: Int) {
   claim @listeners == old @listeners and @outbox.owner == (old @outbox).owner
   claim @outbox.sent == (old @outbox).sent and @outbox.received == (old @outbox).received
   claim if succeeds and order is :announce(start, end) {
-    @schedule.openings.get(name) == :planned(start, end)
+    @schedule.openings.get(name) == :planned(start, end, 0)
   }
 
   claim if succeeds and order is :extend(end) {
-    (old @schedule).openings.get(name) is some(:planned(start, _))
-      and @schedule.openings.get(name) == :planned(start, end)
+    (old @schedule).openings.get(name) is some(:planned(start, _, revision))
+      and @schedule.openings.get(name) == :planned(start, end, revision + 1)
   }
 
   claim every other: Text {

@@ -9,7 +9,7 @@ test "both ends hear of an opening, and then the bridge is quiet" {
   sent = bridge.tick(50)
   expect sent.map(message => message.to) == [:junction(3), :junction(4)]
   for message in sent {
-    expect message.body == :notice("barge", :planned(100, 200))
+    expect message.body == :notice("barge", :planned(100, 200, 0))
     expect not bridge.is_settled()
     bridge.receive(Message {
       from: message.to,
@@ -26,7 +26,7 @@ test "an extension repeats the start, in case the announcement was lost" {
   var bridge = bridge_with_barge()
   bridge.carry_out("barge", :extend(260), 200)
   expect bridge.tick(200).map(message => message.body)
-    == List.filled(2, :notice("barge", :planned(100, 260)))
+    == List.filled(2, :notice("barge", :planned(100, 260, 1)))
 }
 
 test "an order that makes no sense is refused" {

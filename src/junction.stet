@@ -125,7 +125,7 @@ pub spec fn keeps_cancellations(before: [Exit], after: [Exit]) -> Bool {
   }
 }
 
-// In particular, a late announcement hasn't undone an extension.
+// In particular, late news hasn't undone a later change to an opening.
 pub spec fn keeps_openings(before: [Exit], after: [Exit]) -> Bool {
   after.size == before.size and every at in 0..before.size {
     after[at].number == before[at].number
@@ -184,7 +184,7 @@ pub fn Junction.receive(edit self, message: Message) {
   claim if message.body is :arrivals(_, _) { @is_overtaken(message) }
   claim if (old self).is_overtaken(message) { @guides == old @guides }
 
-  // No message undoes a cancellation or an extension.
+  // No message undoes a cancellation, or a change that the bridge made after sending it.
   claim keeps_cancellations(old @exits, @exits) and keeps_openings(old @exits, @exits)
   claim if message.from is :bridge(bridge) and message.body is :notice(name, :canceled) {
     every exit in @exits {

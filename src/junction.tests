@@ -55,7 +55,7 @@ fn arrival_after(all_news: [Message]) -> Int? {
   junction.guides[0].arrivals.row_for(100).map(row => row.arrival(100))
 }
 
-const barge: Opening = :planned(120, 420)
+const barge: Opening = :planned(120, 420, 0)
 
 test "an opening means a wait, or a detour once a neighbor offers one" {
   expect arrival_after([]) == 160

@@ -18,7 +18,7 @@ test "a message is sent again until its receipt comes" {
 
 test "a receipt for old news doesn't stop the news that replaced it" {
   var outbox = Outbox.new(:bridge(0))
-  outbox.post(:junction(1), :notice("barge", :planned(10, 20)), 0)
+  outbox.post(:junction(1), :notice("barge", :planned(10, 20, 0)), 0)
   announced = outbox.take_due(0)
   outbox.post(:junction(1), :notice("barge", :canceled), 1)
   outbox.acknowledge(receipt_for(announced[0]))

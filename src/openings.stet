@@ -3,7 +3,8 @@ import ./closures { Closures }
 import ./times { Time, clock_limit, end_of_time }
 
 // A planned opening stops traffic from the second `start` until just before the second `end`.
-pub type Opening = planned(start: Time, end: Time) | canceled
+// `revision` counts the changes that its bridge has made to it since announcing it.
+pub type Opening = planned(start: Time, end: Time, revision: Int) | canceled
 
 // A canceled opening is kept, since its announcement may still be on the way.
 pub type Schedule {
@@ -15,12 +16,14 @@ pub type Schedule {
 // The seconds in which traffic may cross, including both ends.
 pub data Gap { first: Int, last: Int }
 
-// An opening only ever gets longer or is canceled, so its news can be combined in any order, any
-// number of times, and needs no version number.
+// A cancellation wins, and otherwise the later revision, so news can be combined in any order, any
+// number of times. The times only break a tie, which a bridge's own notices never have.
 pub fn combined(known: Opening, news: Opening) -> Opening {
   match (known, news) {
-    (:planned(start, end), :planned(new_start, new_end)) =>
-      :planned(min(start, new_start), max(end, new_end))
+    (:planned(start, end, revision), :planned(new_start, new_end, new_revision)) => {
+      is_newer = (new_revision, new_start, new_end) > (revision, start, end)
+      if is_newer { news } else { known }
+    }
     (:canceled, _) | (_, :canceled) => :canceled
   }
 }
@@ -31,10 +34,11 @@ pub proof fn order_of_news_is_ignored(a: Opening, b: Opening, c: Opening) {
   claim combined(a, a) == a
 }
 
-// `known` is no older than `news`: it's canceled, or else both are planned and it spans all of it.
+// `known` is no older than `news`: it's canceled, or else both are planned and `news` isn't later.
 pub spec fn supersedes(known: Opening, news: Opening) -> Bool {
-  :planned(start, end) = known else return true
-  news is :planned(old_start, old_end) and start <= old_start and old_end <= end
+  :planned(start, end, revision) = known else return true
+  news is :planned(old_start, old_end, old_revision)
+    and (old_revision, old_start, old_end) <= (revision, start, end)
 }
 
 pub fn Schedule.new() -> Schedule { Schedule {} }
@@ -47,7 +51,7 @@ pub spec fn Schedule.includes(self, name: Text, news: Opening) -> Bool {
   @openings.get(name) is some(known) and supersedes(known, news)
 }
 
-// No opening has been dropped, cut short or brought back since `earlier`.
+// No opening has been dropped, put back to an older revision or brought back since `earlier`.
 pub spec fn Schedule.remembers(self, earlier: Schedule) -> Bool {
   every name: Text {
     if earlier.openings.get(name) is some(opening) { @includes(name, opening) }
@@ -69,33 +73,42 @@ pub fn Schedule.learn(edit self, name: Text, news: Opening) -> Bool {
   claim result == not (old self).includes(name, news)
   claim result or identical(self, old self)
 
-  updated = if @openings.get(name) is some(known) { combined(known, news) } else { news }
-  if @openings.get(name) == updated { return false }
+  known = @openings.get(name)
+  updated = combined(known else news, news)
+  if known == updated { return false }
   @openings[name] = updated
-  match updated {
-    :planned(start, end) => @closures.add(start, end)
-    :canceled => @closures = closures_of(@openings)  // Other openings may overlap this one.
+  if updated is :planned(start, end, _) and lies_within(known, start, end) {
+    @closures.add(start, end)
+  } else {
+    // Other openings may overlap the seconds that this one has given up.
+    @closures = closures_of(@openings)
   }
 
   true
 }
 
+// Whether it stops no traffic before `start`, or from `end` on.
+fn lies_within(opening: Opening?, start: Time, end: Time) -> Bool {
+  some(:planned(own_start, own_end, _)) = opening else return true
+  start <= own_start and own_end <= end
+}
+
 fn closures_of(openings: Map<Text, Opening>) -> Closures {
   claim every time: Int {
     result.covers(time)
-      == any _, opening in openings { opening is :planned(start, end) and start <= time < end }
+      == any _, opening in openings { opening is :planned(start, end, _) and start <= time < end }
   }
 
   var closures = Closures.new()
   for _, opening in openings {
-    if opening is :planned(start, end) { closures.add(start, end) }
+    if opening is :planned(start, end, _) { closures.add(start, end) }
   }
 
   closures
 }
 
 pub spec fn Schedule.stops_traffic(self, time: Int) -> Bool {
-  any _, opening in @openings { opening is :planned(start, end) and start <= time < end }
+  any _, opening in @openings { opening is :planned(start, end, _) and start <= time < end }
 }
 
 // When a driver who reaches the bridge at `time` gets across, by waiting a second at a time.

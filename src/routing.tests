@@ -2,7 +2,7 @@ import ./times { Seconds, Time }
 
 fn exit_with(number: Size, approach: Seconds, beyond: Seconds, openings: [(Time, Time)]) -> Exit {
   var schedule = Schedule.new()
-  for at, (start, end) in openings { _ = schedule.learn("boat {at}", :planned(start, end)) }
+  for at, (start, end) in openings { _ = schedule.learn("boat {at}", :planned(start, end, 0)) }
   Exit { number, road: Road { from: 0, to: 1, approach, beyond }, schedule }
 }
 
