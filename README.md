@@ -1,10 +1,10 @@
 # Detours around open bridges
 
 Simulates a canal city whose road signs say whether waiting for a drawbridge beats driving around.
-Bridges announce, extend and cancel openings over a network that loses, repeats and reorders
-messages. Junctions trade tables of arrival time against departure time with their neighbors. The
-command prints each sign's advice through the day, beside the best route under full knowledge. It
-can also send drivers through the city, and say what the signs save them.
+Bridges announce, extend, shorten and cancel openings over a network that loses, repeats and
+reorders messages. Junctions trade tables of arrival time against departure time with their
+neighbors. The command prints each sign's advice through the day, beside the best route under full
+knowledge. It can also send drivers through the city, and say what the signs save them.
 
     stet build
     tmp/main examples/canal.txt
@@ -44,6 +44,7 @@ A scenario has these lines in any order, and `#` starts a comment. Names are sin
 | `sign JUNCTION` | A sign to report on. With no such line, every junction has one |
 | `TIME announce BRIDGE OPENING START END` | The bridge will be open to boats. OPENING is a name of your choice |
 | `TIME extend BRIDGE OPENING END` | The opening will end later |
+| `TIME shorten BRIDGE OPENING END` | The opening will end sooner, which may be at TIME itself. It keeps its start |
 | `TIME cancel BRIDGE OPENING` | The opening is called off, or stops at once if it has begun |
 | `outage NAME START END` | A junction or a bridge can't send or receive |
 | `drivers FROM TO FIRST LAST GAP` | A driver leaves for the destination TO at the time FIRST, and another after each length GAP, up to and including LAST |
@@ -74,11 +75,12 @@ difference to them, so pass it for a study with many signs.
 
 ## How the nodes work
 
-- A **bridge** (src/bridge.stet) tells the junctions at its ends about each change to an opening.
-- A **junction** (src/junction.stet) keeps, of all that it hears about an opening, the latest end or
-  the cancellation. For each destination it builds a table (src/routing.stet) that takes the best
-  road for each second of departure, given the openings on it and the table at its far end. It
-  leaves out routes that come back to itself, and sends its table on only if that has changed.
+- A **bridge** (src/bridge.stet) tells the junctions at its ends about each change to an opening,
+  and numbers those revisions.
+- A **junction** (src/junction.stet) keeps, of all that it hears about an opening, the latest
+  revision or the cancellation. For each destination it builds a table (src/routing.stet) that takes
+  the best road for each second of departure, given the openings on it and the table at its far end.
+  It leaves out routes that come back to itself, and sends its table on only if that has changed.
 - Both send each message again until it's acknowledged (src/messages.stet).
 
 ## What's proved, and what's only tested

@@ -4,7 +4,7 @@ import ./openings { Opening, Schedule }
 import ./times { Time }
 
 // What the bridge keeper decides about one opening.
-pub type Order = announce(start: Time, end: Time) | extend(end: Time) | cancel
+pub type Order = announce(start: Time, end: Time) | extend(end: Time) | shorten(end: Time) | cancel
 
 pub table Refusal  | message: Str {
   name_in_use      | "this bridge already has an opening of that name"
@@ -14,6 +14,8 @@ pub table Refusal  | message: Str {
   already_canceled | "that opening has been canceled"
   already_over     | "that opening is over"
   not_longer       | "an extension has to end later than the opening did"
+  ends_in_past     | "an opening can't be shortened to a time that has passed"
+  not_shorter      | "a shortened opening has to end earlier than it did"
 }
 
 // What an opening becomes by an order that's given at `now`.
@@ -28,6 +30,13 @@ pub fn decide(schedule: Schedule, name: Text, order: Order, now: Int) -> Opening
     :extend(new_end) => {
       (start, end, revision) = unfinished(schedule, name, now)
       if new_end <= end { fail Refusal.not_longer }
+      :planned(start, new_end, revision + 1)
+    }
+    :shorten(new_end) => {
+      (start, end, revision) = unfinished(schedule, name, now)
+      if new_end < now { fail Refusal.ends_in_past }
+      if new_end <= start { fail Refusal.ends_too_soon }
+      if new_end >= end { fail Refusal.not_shorter }
       :planned(start, new_end, revision + 1)
     }
     :cancel => {

@@ -29,6 +29,17 @@ test "an extension repeats the start, in case the announcement was lost" {
     == List.filled(2, :notice("barge", :planned(100, 260, 1)))
 }
 
+test "a shortening keeps the start, and each change is a later revision" {
+  var bridge = bridge_with_barge()
+  bridge.carry_out("barge", :shorten(150), 60)
+  expect bridge.tick(60).map(message => message.body)
+    == List.filled(2, :notice("barge", :planned(100, 150, 1)))
+
+  bridge.carry_out("barge", :extend(200), 61)
+  expect bridge.tick(61).map(message => message.body)
+    == List.filled(2, :notice("barge", :planned(100, 200, 2)))
+}
+
 test "an order that makes no sense is refused" {
   var bridge = bridge_with_barge()
   expect bridge.carry_out("barge", :announce(300, 400), 60) fails :name_in_use

@@ -11,7 +11,7 @@ pub fn real_bridges(scenario: Scenario) -> List<Bridge> {
     opening = (event.bridge, event.opening)
     match event.order {
       :announce(start, end) => spans[opening] = Span { start, end }
-      :extend(end) => spans[opening].end = end
+      :extend(end) | :shorten(end) => spans[opening].end = end
       :cancel => spans[opening].end = event.time
     }
   }

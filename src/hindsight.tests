@@ -20,6 +20,14 @@ test crossing {
   "0:00 announce Lock tug 0:01:20 0:01:40\n0:01:30 cancel Lock barge", 60 => 100
 }
 
+test crossing {
+  "0:00:30 shorten Lock barge 0:01:10", 60                                         => 70
+  "0:01:30 shorten Lock barge 0:01:30", 60                                         => 90
+  "0:01:10 shorten Lock barge 0:01:30\n0:01:30 extend Lock barge 0:01:40", 60      => 100
+  "0:01:10 shorten Lock barge 0:01:30\n0:01:20 cancel Lock barge", 60              => 80
+  "0:00 announce Lock tug 0:01:20 0:01:40\n0:01:30 shorten Lock barge 0:01:30", 60 => 100
+}
+
 test "in each second, a bridge really does what it then plans to" (seed: u32) {
   var rng = random.new(seed)
   scenario = random_scenario(edit rng)

@@ -132,7 +132,7 @@ pub fn Model.new(scenario: Scenario, now: Int) -> Model {
     match event.order {
       :announce(start, end) =>
         closures.push(Closure { bridge: event.bridge, name: event.opening, start, end })
-      :extend(end) => for edit closure in closures {
+      :extend(end) | :shorten(end) => for edit closure in closures {
         if closure.is_subject_of(event) { closure.end = end }
       }
       :cancel => closures.retain(closure => not closure.is_subject_of(event))

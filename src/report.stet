@@ -43,6 +43,7 @@ fn describe_news(event: Event) -> Text {
   match event.order {
     :announce(start, end) => "{event.opening} from {format_time(start)} to {format_time(end)}"
     :extend(end) => "{event.opening} extended to {format_time(end)}"
+    :shorten(end) => "{event.opening} shortened to {format_time(end)}"
     :cancel => "{event.opening} canceled"
   }
 }

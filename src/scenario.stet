@@ -135,9 +135,11 @@ fn Parser.read_event(self, time: Time, words: [Str]) -> Event {
     ["announce", ..] => fail expected("TIME announce BRIDGE OPENING START END")
     ["extend", _, _, end] => :extend(read_time(end))
     ["extend", ..] => fail expected("TIME extend BRIDGE OPENING END")
+    ["shorten", _, _, end] => :shorten(read_time(end))
+    ["shorten", ..] => fail expected("TIME shorten BRIDGE OPENING END")
     ["cancel", _, _] => :cancel
     ["cancel", ..] => fail expected("TIME cancel BRIDGE OPENING")
-    else => fail expected("announce, extend or cancel after the time")
+    else => fail expected("announce, extend, shorten or cancel after the time")
   }
 
   some(:bridge(bridge)) = @nodes.get(words[1])

@@ -61,12 +61,45 @@ test "events are sorted by time, and keep their order within a second" {
 test complaint {
   "tunnel A B 5s"               => "4: expected road, bridge, destination, sign, outage, drivers or a time"
   "8 cancel Lock barge"         => "4: expected a time such as 08:05 or 08:05:30, and not 8"
-  "8:00"                        => "4: expected announce, extend or cancel after the time"
+  "8:00"                        => "4: expected announce, extend, shorten or cancel after the time"
   "8:00 announce Lock tug 9:00" => "4: expected TIME announce BRIDGE OPENING START END"
   "8:00 extend Lock tug"        => "4: expected TIME extend BRIDGE OPENING END"
+  "8:00 shorten Lock tug"       => "4: expected TIME shorten BRIDGE OPENING END"
   "8:00 cancel Lock"            => "4: expected TIME cancel BRIDGE OPENING"
   "8:00 cancel Quay tug"        => "4: there's no bridge named Quay"
   "8:00 cancel Lock tug"        => "4: that opening hasn't been announced yet"
+}
+
+// What's said about these lines, which begin at line 5, if the barge is to pass from 8:00 to 8:20.
+fn barge_complaint(lines: Str) -> Text { complaint("7:30 announce Lock barge 8:00 8:20\n{lines}") }
+
+test barge_complaint {
+  "7:45 shorten Lock barge 8:00:01"                      => "accepted"
+  "8:05 shorten Lock barge 8:05"                         => "accepted"
+  "8:05 shorten Lock barge 8:19:59"                      => "accepted"
+  "8:05 shorten Lock barge 8:04:59"                      => "5: an opening can't be shortened to a time that has passed"
+  "7:45 shorten Lock barge 8:00"                         => "5: an opening has to end after it starts"
+  "8:00 shorten Lock barge 8:00"                         => "5: an opening has to end after it starts"
+  "8:05 shorten Lock barge 8:20"                         => "5: a shortened opening has to end earlier than it did"
+  "8:20 shorten Lock barge 8:20"                         => "5: a shortened opening has to end earlier than it did"
+  "8:20:01 shorten Lock barge 8:10"                      => "5: that opening is over"
+  "7:29 shorten Lock barge 8:10"                         => "5: that opening hasn't been announced yet"
+  "7:45 shorten Lock tug 8:10"                           => "5: that opening hasn't been announced yet"
+  "7:45 cancel Lock barge\n7:45 shorten Lock barge 8:10" => "6: that opening has been canceled"
+}
+
+// The same, from line 6, once the barge's opening has been shortened to 8:08.
+fn later_complaint(line: Str) -> Text { barge_complaint("8:05 shorten Lock barge 8:08\n{line}") }
+
+test later_complaint {
+  "8:08 extend Lock barge 8:10"    => "accepted"
+  "8:06 shorten Lock barge 8:07"   => "accepted"
+  "8:08 cancel Lock barge"         => "accepted"
+  "8:06 extend Lock barge 8:08"    => "6: an extension has to end later than the opening did"
+  "8:06 shorten Lock barge 8:10"   => "6: a shortened opening has to end earlier than it did"
+  "8:08:01 extend Lock barge 8:30" => "6: that opening is over"
+  "8:09 shorten Lock barge 8:10"   => "6: that opening is over"
+  "8:08:01 cancel Lock barge"      => "6: that opening is over"
 }
 
 test "a junction or a bridge can have an outage" {
