@@ -3,7 +3,7 @@ import ./advice { Advice }
 import ./arrivals { Hop }
 import ./model { Model, quiet_time, random_faults, random_scenario }
 import ./network { Faults }
-import ./scenario { Flow }
+import ./scenario { Event, Flow }
 import ./survey { Survey, Window, run }
 
 // What every sign shows in one second, by junction and then by destination.
@@ -159,6 +159,41 @@ test "a driver arrives when a settled sign said, unless there's more news" (seed
         at = leg.hop.to
         time += day.scenario.city.roads[leg.hop.road].seconds() + leg.wait
       }
+    }
+  }
+}
+
+// Whether the opening reaches this second, which has been put back if it was ever taken off.
+fn Day.still_reaches(self, announced: Event, second: Int) -> Bool {
+  var reaches = false
+  for event in @scenario.events {
+    if event.bridge != announced.bridge or event.opening != announced.opening { continue }
+    match event.order {
+      :announce(_, end) | :extend(end) => if second < end { reaches = true }
+      :shorten(end) => if second >= end { reaches = false }
+      :cancel => if second >= event.time { reaches = false }
+    }
+  }
+
+  reaches
+}
+
+test "no driver waits for the part of an opening that was taken off" (seed: u32) {
+  day = random_day(seed)
+  for outcome in day.survey().flows.flat_map(log => log.outcomes) {
+    var time = outcome.departure
+    for leg in outcome.legs {
+      road = day.scenario.city.roads[leg.hop.road]
+      for second in time + road.approach..time + road.approach + leg.wait {
+        expect day.scenario.events.any(event => {
+          event.bridge == road.bridge
+            and event.order is :announce(start, _)
+            and start <= second
+            and day.still_reaches(event, second)
+        })
+      }
+
+      time += road.seconds() + leg.wait
     }
   }
 }

@@ -72,6 +72,17 @@ test "a delayed announcement doesn't restore a canceled opening" {
   expect arrival_after([notice(1, barge), notice(2, :canceled), notice(1, barge)]) == 160
 }
 
+test "of a shortening and an extension, the one that was made last holds in any order" {
+  announced = notice(1, barge)
+  shortened = notice(2, :planned(120, 200, 1))
+  extended = notice(3, :planned(120, 300, 2))
+  expect arrival_after([announced, shortened, announced]) == 240
+  expect arrival_after([shortened, announced]) == 240
+  expect arrival_after([shortened, extended, shortened, announced]) == 340
+  expect arrival_after([announced, extended, shortened]) == 340
+  expect arrival_after([notice(4, :canceled), shortened]) == 160
+}
+
 test "a delayed table doesn't replace a newer one" {
   newer = table_from(park, 2, steady(120, [quay]))
   expect arrival_after([notice(1, barge), newer, table_from(park, 1, steady(200, [quay]))]) == 280

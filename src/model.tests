@@ -2,6 +2,7 @@
 // nodes.
 import random
 import ./advice { Verdict }
+import ./bridge { Order }
 import ./city { City, Road }
 import ./messages { Node }
 import ./network { Faults, Outage }
@@ -52,14 +53,23 @@ pub fn random_scenario(edit rng: random.Rng) -> Scenario {
   Scenario { city, events: events.sorted_by(event => event.time), outages }
 }
 
-// An announcement, up to three extensions and perhaps a cancellation, in order of time.
+// An announcement, up to three extensions and perhaps a cancellation, in order of time. Any number
+// of shortenings may follow the announcement and each extension.
 fn random_opening(edit rng: random.Rng, bridge: Size, name: Text) -> List<Event> {
   var time = rng.below(120)
   start = time + rng.below(60)
   var end = start + rng.between(1, 40)
   announced = Event { time, bridge, opening: name, order: :announce(start, end) }
   var events: List<Event> = [announced]
-  while events.size <= 3 and rng.chance(0.4) {
+  for extensions in 0..=3 {
+    while end > max(time, start + 1) and rng.chance(0.35) {
+      time = random_change_time(edit rng, time, end - 1)
+      soonest = max(time, start + 1)
+      end = if rng.chance(0.3) { soonest } else { rng.between(soonest, end - 1) }
+      events.push(Event { ..announced, time, order: :shorten(end) })
+    }
+
+    if extensions == 3 or not rng.chance(0.4) { break }
     time = random_change_time(edit rng, time, end)
     end += rng.between(1, 40)
     events.push(Event { ..announced, time, order: :extend(end) })
@@ -108,6 +118,23 @@ test "random days have bridge outages, second extensions, and one name on two br
   }))
 }
 
+test "a random shortening may be at once, and may race with each kind of change after it" {
+  var rng = random.new(1), is_at_once = false, rivals = List<Order>()
+  for _ in 0..100 {
+    events = random_opening(edit rng, 0, "boat")
+    for at, event in events {
+      :shorten(end) = event.order else continue
+      if end == event.time { is_at_once = true }
+      if events.get(at + 1) is some(next) and next.time - event.time <= 3 {
+        rivals.push(next.order)
+      }
+    }
+  }
+
+  expect is_at_once and rivals.has(:cancel)
+  expect rivals.any(order => order is :extend(_)) and rivals.any(order => order is :shorten(_))
+}
+
 pub fn random_faults(edit rng: random.Rng) -> Faults {
   Faults {
     loss: [0, 10, 30, 60][rng.below(4)],
@@ -140,6 +167,22 @@ pub fn Model.new(scenario: Scenario, now: Int) -> Model {
   }
 
   Model { city: scenario.city, closures }
+}
+
+// A bridge is open to boats whenever it is in either model.
+pub fn Model.union(self, other: Model) -> Model {
+  Model { city: @city, closures: @closures + other.closures }
+}
+
+// Each opening lasts only as long as it does in both models.
+pub fn Model.intersection(self, other: Model) -> Model {
+  closures = @closures.filter_map(own => {
+    same =
+      try other.closures.first_where(each => each.bridge == own.bridge and each.name == own.name)
+    Closure { ..own, end: min(own.end, same.end) }
+  })
+
+  Model { city: @city, closures }
 }
 
 pub fn Model.is_open(self, bridge: Int, time: Int) -> Bool {

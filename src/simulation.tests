@@ -168,16 +168,19 @@ data Bounds { lightest: Model, heaviest: Model }
 
 // `since` is the last second in which news had settled.
 fn Bounds.new(scenario: Scenario, since: Int, now: Int) -> Bounds {
-  good_news = scenario.events.filter(event => event.time <= since or event.order is :cancel)
-  bad_news = scenario.events.filter(event => event.time <= since or event.order is not :cancel)
-  Bounds {
-    lightest: Model.new(Scenario { ..scenario, events: good_news }, now),
-    heaviest: Model.new(Scenario { ..scenario, events: bad_news }, now),
+  settled = Model.new(scenario, since)
+  var bounds = Bounds { lightest: settled, heaviest: settled }
+  for event in scenario.events.filter(event => since < event.time <= now) {
+    plans = Model.new(scenario, event.time)
+    bounds.lightest = bounds.lightest.intersection(plans)
+    bounds.heaviest = bounds.heaviest.union(plans)
   }
+
+  bounds
 }
 
 // Whether an opening in the news delays these roads, or did delay better ones until it was
-// canceled.
+// shortened or canceled.
 fn Bounds.concerns(self, from: Int, to: Int, departure: Int, roads: [Int]) -> Bool {
   @heaviest.drive(roads, departure) > @lightest.drive(roads, departure)
     or @lightest.best_route(from, to, departure) != roads
@@ -202,7 +205,7 @@ fn expect_only_delayed_drivers_affected(
   }
 }
 
-test "extensions, cancellations and overlapping news spare drivers they don't delay" (seed: u32) {
+test "changes of every kind, and overlapping news, spare drivers they don't delay" (seed: u32) {
   var rng = random.new(seed)
   scenario = random_scenario(edit rng)
   var simulation = Simulation.new(scenario, random_faults(edit rng))
@@ -327,6 +330,28 @@ test "in any city, no arrival slips back while a cancellation spreads" (seed: u3
   }
 
   expect simulation.arrivals() == usual
+}
+
+// Canceling the opening and announcing a shorter one would let a table fall below the new arrival.
+test "while a shortening spreads, each arrival only moves toward the new one" (seed: u32) {
+  var rng = random.new(seed)
+  scenario = Scenario { city: random_city(edit rng), events: [order_at(0, :announce(3000, 3030))] }
+  var simulation =
+    Simulation.new(scenario, Faults { loss: 20, duplicates: 50, max_delay: 40, seed })
+  simulation.warm_up()
+  simulation.run_through(0)
+  while not simulation.is_settled() { simulation.run_through(simulation.now() + 1) }
+
+  shortening = order_at(simulation.now() + 1, :shorten(rng.between(3001, 3029)))
+  simulation.events.push(shortening)
+  for _ in 0..later {
+    previous = simulation.arrivals()
+    simulation.run_through(simulation.now() + 1)
+    for at, arrival in simulation.arrivals() { expect arrival <= previous[at] }
+    if simulation.is_settled() { break }
+  }
+
+  expect_exact(simulation, Scenario { ..scenario, events: scenario.events + [shortening] }, 2985)
 }
 
 // What each table says of a few departures around 3000. With no route, the arrival is never.

@@ -102,3 +102,11 @@ test "a period says what the sign said in each of its seconds" (seed: u32) {
     }
   }
 }
+
+// With a cancellation and a new announcement in its place, many seeds have a "clear" in between.
+test "on the default network, no sign says clear before a shortened opening ends" (seed: u32) {
+  faults = Faults { loss: 10, duplicates: 5, max_delay: 3, seed }
+  survey = run(parse(lock + "00:03 shorten Lock barge 00:05"), faults, ten_minutes)
+  clear = survey.logs[0].periods.filter(period => period.advice?.verdict == :clear)
+  expect clear.map(period => (period.first, period.last)) == [(0, 99), (280, 599)]
+}
