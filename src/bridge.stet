@@ -75,6 +75,12 @@ pub spec fn is_told(posted: [Message], listener: Size, name: Text, schedule: Sch
     and last.body == :notice(name, opening)
 }
 
+spec fn can_shorten(schedule: Schedule, name: Text, new_end: Int, now: Int) -> Bool {
+  schedule.openings.get(name) is some(:planned(start, end, _))
+    and now <= new_end
+    and start < new_end < end
+}
+
 // `listeners` are the junctions that have a road out over this bridge.
 pub fn Bridge.new(number: Size, take listeners: List<Size>) -> Bridge {
   Bridge { schedule: Schedule.new(), listeners, outbox: Outbox.new(:bridge(number)) }
@@ -87,9 +93,23 @@ pub fn Bridge.carry_out(edit self, name: Text, order: Order, now: Int) {
     @schedule.openings.get(name) == :planned(start, end, 0)
   }
 
-  claim if succeeds and order is :extend(end) {
+  claim if succeeds and order is :extend(end) | :shorten(end) {
     (old @schedule).openings.get(name) is some(:planned(start, _, revision))
       and @schedule.openings.get(name) == :planned(start, end, revision + 1)
+  }
+
+  claim if order is :shorten(end) { succeeds == can_shorten(old @schedule, name, end, now) }
+
+  // A shortening changes nothing before its end. From then on, only other openings stop traffic.
+  claim if succeeds and order is :shorten(end) {
+    every time: Int {
+      @schedule.stops_traffic(time)
+        == if time < end {
+          (old @schedule).stops_traffic(time)
+        } else {
+          (old @schedule).another_stops_traffic(name, time)
+        }
+    }
   }
 
   claim every other: Text {

@@ -111,6 +111,12 @@ pub spec fn Schedule.stops_traffic(self, time: Int) -> Bool {
   any _, opening in @openings { opening is :planned(start, end, _) and start <= time < end }
 }
 
+pub spec fn Schedule.another_stops_traffic(self, name: Text, time: Int) -> Bool {
+  any other, opening in @openings {
+    other != name and opening is :planned(start, end, _) and start <= time < end
+  }
+}
+
 // When a driver who reaches the bridge at `time` gets across, by waiting a second at a time.
 pub spec fn Schedule.crossing_time(self, time: Int) -> Int {
   decreases clock_limit - time
