@@ -4,7 +4,8 @@
 set -eu
 
 # The openings begin 40 s apart, from 01:00, and last for $1 seconds. The nth announcement is for
-# opening n * $2, modulo 2,000. If $3 is "cancel", they're all called off.
+# opening n * $2, modulo 2,000. If $3 is "cancel", they're all called off, and if it's
+# "shorten", each loses all but its first 20 s.
 day() {
   awk -v span="$1" -v stride="$2" -v fate="$3" '
   function clock(t) { return sprintf("%d:%02d:%02d", t / 3600, t / 60 % 60, t % 60) }
@@ -14,6 +15,7 @@ day() {
       start = 3600 + n * stride % 2000 * 40
       print clock(n), "announce Lock", n, clock(start), clock(start + span)
       if (fate == "cancel") print clock(1000 + n), "cancel Lock", n
+      if (fate == "shorten") print clock(1000 + n), "shorten Lock", n, clock(start + 20)
     }
   }' | timeout 60 "$PROGRAM" - > out
   tr -s ' ' < out > squeezed
@@ -29,6 +31,10 @@ for stride in 1 1999 777; do
   grep -qF '00:59:55 23:13:04 detour takes 20s Quay same' squeezed
   day 400 $stride keep
   grep -qF '00:59:55 23:19:04 detour takes 20s Quay same' squeezed
+
+  # Shortening them parts that wait again.
+  day 400 $stride shorten
+  [ "$(grep -c ' detour ' squeezed)" = 2000 ]
 
   day 20 $stride cancel
   grep -qF '00:00:00 23:59:59 clear takes 10s [Lock] Quay same' squeezed
