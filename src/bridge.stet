@@ -47,7 +47,7 @@ pub fn decide(schedule: Schedule, name: Text, order: Order, now: Int) -> Opening
 }
 
 // The plan for an opening that can still be changed, which it can up to its last moment.
-fn unfinished(schedule: Schedule, name: Text, now: Int) -> (Time, Time, Int) {
+fn unfinished(schedule: Schedule, name: Text, now: Int) -> (Time, Time, u32) {
   opening = schedule.openings.get(name) else fail Refusal.unknown
   :planned(start, end, revision) = opening else fail Refusal.already_canceled
   if end < now { fail Refusal.already_over }

@@ -3,8 +3,9 @@ import ./closures { Closures }
 import ./times { Time, clock_limit, end_of_time }
 
 // A planned opening stops traffic from the second `start` until just before the second `end`.
-// `revision` counts the changes that its bridge has made to it since announcing it.
-pub type Opening = planned(start: Time, end: Time, revision: Int) | canceled
+// `revision` counts the changes that its bridge has made to it since announcing it. As an Int, it
+// would make every message larger, and a slow network holds millions.
+pub type Opening = planned(start: Time, end: Time, revision: u32) | canceled
 
 // A canceled opening is kept, since its announcement may still be on the way.
 pub type Schedule {

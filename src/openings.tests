@@ -1,6 +1,6 @@
 type Boat = barge | ferry | yacht
 type Early = Int where 0 <= it < 30
-type Revision = Int where 0 <= it < 4
+type Revision = u32 where it < 4
 data News { boat: Boat, start: Early, length: Early, revision: Revision, is_canceled: Bool }
 
 fn schedule_after(all_news: [News]) -> Schedule {
