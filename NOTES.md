@@ -8,7 +8,7 @@ None.
 2. Once announcements have settled, the sign gives me the earliest arrival that's possible, to the
    second and including waits, and I do arrive then if I follow it.
 3. Once a junction knows that an opening is canceled, no late message brings the opening back. Nor
-   does one undo an extension or a shortening: a junction goes by the latest change that it has heard.
+   does one undo an extension or a shortening: a junction goes by the newest change it has heard.
 4. News of an opening changes my directions only if it would have delayed me.
 5. The route on a sign is a real one and has no circle in it, even while news is still spreading.
 6. However many messages are lost, repeated or overtaken, announcements settle once some get through.

@@ -92,8 +92,13 @@ news has settled.
 At all times:
 - No table says that leaving later gets you there earlier.
 - A sign's route leads to the destination by real roads, and passes no junction twice.
-- A junction that has had a bridge's notice of a cancellation or an extension keeps it, whatever it
-  receives later. Any junction ignores a table that a later one from that neighbor has overtaken.
+- A junction that has had a bridge's notice of a cancellation keeps it, whatever it receives later.
+  It keeps an extension or a shortening until it hears of a change that the bridge made after that.
+  Any junction ignores a table that a later one from that neighbor has overtaken.
+- A bridge accepts a shortening just when the opening is planned, and the new end is after its
+  start, before its current end and not in the past. The opening keeps its start, and no other
+  changes. In the bridge's plans, nothing changes before the new end, and from then on only other
+  openings stop traffic. This one is claimed of `Bridge.carry_out`.
 - A node keeps its last message on each subject until a receipt for it comes.
 - Each trip with signs leads to the driver's destination by real roads, and its length is just its
   driving and its waits. It never crosses a bridge that's open to boats, or waits at one that isn't.
@@ -108,7 +113,7 @@ Once news has settled, which is when every message has been acknowledged and wor
   you won't or will be held up at a bridge.
 - Your route is the one that you'd have had at any earlier settled moment, unless the news since
   then delays that route or has lifted a delay from the new one. That covers any mix of
-  announcements, extensions and cancellations.
+  announcements, extensions, shortenings and cancellations.
 - If you're on time for the arrival that one sign gave, a later sign gives the same arrival and a
   route that makes it, provided that news is still settled and no bridge has changed its plans.
 
@@ -130,7 +135,11 @@ Only tested, most of it on random cities and faults against a slow model that tr
   opening back to its sign.
 - Junctions that aren't at a bridge learn of a cancellation only from tables. Once they've all heard
   of an opening, no arrival slips back while its cancellation spreads.
-- A day with 2,000 openings of one bridge is quick, whether they're apart, touch or overlap.
+- Once news of an opening has settled, its shortening only moves each sign's arrival toward the new
+  one. The opening never seems to vanish, as it can if it's canceled and announced again.
+- No driver waits for the part of an opening that was taken off.
+- A day with 2,000 openings of one bridge is quick, whether they're apart, touch or overlap, and
+  even if they're all shortened.
 - Just the right drivers take part, start on the usual route and read each sign in the right second.
   Their lengths with no signs and with hindsight are right, and they change nothing else.
 - A driver who reads a settled sign does arrive when it said, if there's no more news until then.
