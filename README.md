@@ -85,41 +85,47 @@ difference to them, so pass it for a study with many signs.
 
 ## What's proved, and what's only tested
 
-Proved, for every city and whatever the network loses, repeats or delays. Most of the statements are
-in src/promises.stet, and are about the very calls by which the report reads a sign and asks whether
-news has settled.
+Proved, for every city and whatever the network loses, repeats or delays.
 
 At all times:
 - No table says that leaving later gets you there earlier.
 - A sign's route leads to the destination by real roads, and passes no junction twice.
-- A junction that has had a bridge's notice of a cancellation keeps it, whatever it receives later.
-  It keeps an extension or a shortening until it hears of a change that the bridge made after that.
-  Any junction ignores a table that a later one from that neighbor has overtaken.
+- A junction at a bridge's end never forgets a cancellation that it has heard of. It keeps an
+  extension or a shortening until it hears of a change that the bridge made after that.
+- A junction ignores a neighbor's table if it already has a newer one from that neighbor.
 - A bridge accepts a shortening just when the opening is planned, and the new end is after its
-  start, before its current end and not in the past. The opening keeps its start, and no other
-  changes. In the bridge's plans, nothing changes before the new end, and from then on only other
-  openings stop traffic. This one is claimed of `Bridge.carry_out`.
-- A node keeps its last message on each subject until a receipt for it comes.
-- Each trip with signs leads to the driver's destination by real roads, and its length is just its
+  start, before its current end and not in the past. The opening keeps its start, and stops no
+  traffic from its new end on. No other opening changes.
+- A bridge or a junction keeps its latest message on each subject until it's acknowledged.
+- A driver's trip with signs leads to the destination by real roads, and its length is just its
   driving and its waits. It never crosses a bridge that's open to boats, or waits at one that isn't.
-  Working out from the scenario when each bridge is really open is only tested. This one is stated
-  in src/trips.stet, and claimed of `survey.run`.
 
-Once news has settled, which is when every message has been acknowledged and worked in:
+Once news has settled, which is when every message in the whole city has been acknowledged and
+worked in:
 - No route beats a sign's, and its own route arrives in the very second that it says, including
   waits. If there's any route, the sign has one.
 - A tie goes to less driving, and then to the street that's first in the file.
 - "Detour" means that there's a shorter route. "Clear" and "wait" mean that there's none, and that
   you won't or will be held up at a bridge.
-- Your route is the one that you'd have had at any earlier settled moment, unless the news since
-  then delays that route or has lifted a delay from the new one. That covers any mix of
-  announcements, extensions, shortenings and cancellations.
+- For a given time of departure, news changes your route only if it delays the route that you had,
+  or lifts a delay from the new one. That compares any two settled moments, whatever was announced,
+  extended, shortened or canceled between them.
 - If you're on time for the arrival that one sign gave, a later sign gives the same arrival and a
   route that makes it, provided that news is still settled and no bridge has changed its plans.
 
-The proofs about signs go by the map and the plans that the bridges hold, and end at the advice that a
-sign gives. No proof shows that a run ends or never panics, and they leave out trips of billions of
-years.
+What the proofs leave out:
+- A sign goes by what the bridges have announced so far, so later news can still delay you.
+- While any news is spreading, or waiting for a link that's down, any sign's advice may be wrong. It
+  may even allow for an opening that has been canceled.
+- The proofs start from the map and the bridges' plans, and end at a sign's advice or a driver's
+  trip. Reading the scenario, working out from it when each bridge is really open, and printing the
+  report are only tested.
+- No proof shows that news ever settles, or that a run ends or never panics. Trips of billions of
+  years are left out.
+
+Most of the statements are in src/promises.stet, and are about the very calls by which the report
+reads a sign and asks whether news has settled. The one on shortening is in src/bridge.stet, and the
+one on trips is in src/trips.stet and is claimed of `survey.run`.
 
 Checked on every run:
 - The roads join junctions and bridges that exist, which the proofs need.
@@ -131,19 +137,21 @@ Only tested, most of it on random cities and faults against a slow model that tr
 - Messages are sent again in time, and news does settle, even after a node is cut off for hours.
 - While news is still spreading, it changes no advice for a driver whom it doesn't delay, and
   "detour" still means that there's a shorter route.
-- Once a junction has a bridge's notice of a cancellation, no neighbor's late table brings that
-  opening back to its sign.
-- Junctions that aren't at a bridge learn of a cancellation only from tables. Once they've all heard
-  of an opening, no arrival slips back while its cancellation spreads.
-- Once news of an opening has settled, its shortening only moves each sign's arrival toward the new
-  one. The opening never seems to vanish, as it can if it's canceled and announced again.
-- No driver waits for the part of an opening that was taken off.
+- On a day with just one opening:
+  - Once a junction has the bridge's notice of a cancellation, no neighbor's late table brings the
+    opening back to its sign.
+  - Junctions that aren't at the bridge learn of a cancellation only from tables. Once they've all
+    heard of the opening, no arrival slips back while its cancellation spreads.
+  - Once news of the opening has settled, its shortening only moves each sign's arrival toward the
+    new one. The opening never seems to vanish, as it can if it's canceled and announced again.
+- No driver waits for the part of an opening that was taken off, unless an extension puts it back.
 - A day with 2,000 openings of one bridge is quick, whether they're apart, touch or overlap, and
   even if they're all shortened.
 - Just the right drivers take part, start on the usual route and read each sign in the right second.
   Their lengths with no signs and with hindsight are right, and they change nothing else.
 - A driver who reads a settled sign does arrive when it said, if there's no more news until then.
 - A study of 50,000 drivers in 400 junctions is quick.
-- The reading of scenarios, and that each order reaches its bridge at its time or is refused.
+- The reading of scenarios, which announcements, extensions and cancellations are refused, and that
+  each order reaches its bridge at its time.
 - The network's rates of faults, the direct search and its grades, the grouping of readings into
   periods, and the printed report.
