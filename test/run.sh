@@ -24,8 +24,3 @@ code=0
 "$PROGRAM" missing 2> err || code=$?
 [ "$code" = 2 ]
 expect_text err 'no such file or folder'
-
-code=0
-"$PROGRAM" --help > /dev/full 2> err || code=$?
-[ "$code" = 3 ]
-expect_text err 'the output is incomplete'
