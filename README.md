@@ -28,8 +28,8 @@ Signs are read every second, which takes about 10 s for 20 signs in a city of 40
 more than that, pass `--every 1m`. A day of 4,000 junctions and 1,000 openings then takes about 30 s.
 A line then holds only for the seconds that were read, and misses whatever came and went between two.
 
-The exit code is 2 for a bad option or scenario, 3 if the report couldn't be written, 141 if its reader
-went away, and 1 if a sign was wrong after news had settled, which would be a bug.
+The exit code is 2 for a bad option or scenario, 3 if the report or the help couldn't be written, 141
+if its reader went away, and 1 if a sign was wrong after news had settled, which would be a bug.
 
 ## Scenarios
 

@@ -80,11 +80,15 @@ fn run(options: Options) {
 
   window = Window { start: options.from.time, end: options.until.time, step: options.step.seconds }
   results = survey.run(today, faults, window, keeps_routes: options.trips)
-  io.with_stdout(add => add(format_report(today, results, lists_trips: options.trips))) catch e {
+  print(format_report(today, results, lists_trips: options.trips))
+  check_promises(results)
+}
+
+// All output goes through here, so that losing any of it has the same exit code.
+fn print(text: Str) {
+  io.with_stdout(add => add(text)) catch e {
     fail Failure { exit_code: 3, message: "the output is incomplete: {e}" }
   }
-
-  check_promises(results)
 }
 
 fn check_promises(results: Survey) {
@@ -96,11 +100,19 @@ fn check_promises(results: Survey) {
   }
 }
 
-fn main() -> u8 {
-  options = cli.read<Options>("detours") catch e { return cli.report(e) }
-  run(options) catch failure {
-    return io.report(failure.exit_code, "detours: {system.unquoted_line(failure.message)}")
+fn run_command_line() -> u8 {
+  options = cli.read<Options>("detours", prints_help: false) catch e {
+    if e.reason is not :help { return cli.report(e) }
+    print(e.help.map(line => "{line}\n").join(""))
+    return 0
   }
 
+  run(options)
   0
+}
+
+fn main() -> u8 {
+  run_command_line() catch failure {
+    io.report(failure.exit_code, "detours: {system.unquoted_line(failure.message)}")
+  }
 }

@@ -70,8 +70,9 @@ test "a bad option is refused" with scenarios {
 }
 
 test "a reader that goes away ends the tool with 141" with scenarios {
+  arguments = each("lock --until 00:01", "--help")
   with_tool(() => {
-    process = start_command("lock --until 00:01")
+    process = start_command(arguments)
     process.close_output()
     expect process.wait_for_exit(1m) == 141
   })
