@@ -38,6 +38,30 @@ test "a node that's down neither sends nor receives" {
   expect journeys(edit network) == [(0, 1), (1, 2), (100, 101), (199, 200)]
 }
 
+type Start = Int where 0 <= it <= 60
+type Length = Int where 1 <= it <= 12
+type Number = Int where 0 <= it <= 1
+
+test "outages may overlap, touch and come in any order" (
+  spans: List<(Bool, Number, Start, Length)>,
+) {
+  outages = spans.map(((is_bridge, number, start, length)) => {
+    node: Node = if is_bridge { :bridge(number) } else { :junction(number) }
+    Outage { node, start, end: start + length }
+  })
+
+  var network = Network.new(perfect, outages)
+  arrived = journeys(edit network)
+  for sent in 0..80 {
+    is_lost = outages.any(outage => {
+      (outage.node == :bridge(0) and outage.start <= sent < outage.end)
+        or (outage.node == :junction(0) and outage.start <= sent + 1 < outage.end)
+    })
+
+    expect arrived.has((sent, sent + 1)) == not is_lost
+  }
+}
+
 test "messages that arrive in the same second come in any order" {
   var network = Network.new(perfect, [])
   for serial in 0..20 {
