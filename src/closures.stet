@@ -1,4 +1,5 @@
-// The spans of time in which a bridge stops traffic, kept in order so that one is quick to find.
+// The spans of time in which a bridge stops traffic or a link is down, kept in order so that one is
+// quick to find.
 import ./times { Time }
 
 // Traffic is stopped from the second `start` until just before the second `end`.
@@ -19,6 +20,12 @@ pub fn Closures.new() -> Closures {
 
 pub spec fn Closures.covers(self, time: Int) -> Bool {
   any span in @spans { span.start <= time < span.end }
+}
+
+pub fn Closures.has(self, time: Int) -> Bool {
+  claim result == @covers(time)
+
+  @spans.get(@spans.partition_point(span => span.end <= time)) is some(next) and next.start <= time
 }
 
 pub fn Closures.add(edit self, start: Time, end: Time) {
