@@ -38,5 +38,5 @@ pub fn advise(arrivals: Table, now: Int) -> Advice? {
     :clear
   }
 
-  Advice { verdict, route: row.route, driving: row.driving, arrival }
+  Advice { verdict, route: row.route.value, driving: row.driving, arrival }
 }

@@ -3,9 +3,9 @@ import ./arrivals { Row }
 // A minute over the bridge, or three around it. The bridge is open from 100 to 400.
 fn verdict_at(now: Int) -> Verdict? {
   var arrivals = Table.new()
-  arrivals.add(Row { first: 0, last: 99, driving: 60, earliest: 60, route: [] })
-  arrivals.add(Row { first: 100, last: 279, driving: 180, earliest: 280, route: [] })
-  arrivals.add(Row { first: 280, last: 999, driving: 60, earliest: 460, route: [] })
+  arrivals.add(Row { first: 0, last: 99, driving: 60, earliest: 60, route: Frozen.of([]) })
+  arrivals.add(Row { first: 100, last: 279, driving: 180, earliest: 280, route: Frozen.of([]) })
+  arrivals.add(Row { first: 280, last: 999, driving: 60, earliest: 460, route: Frozen.of([]) })
   advise(arrivals, now).map(advice => advice.verdict)
 }
 

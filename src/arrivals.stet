@@ -6,8 +6,9 @@ pub data Hop { road: Int, to: Int }
 
 // The departures from `first` to `last` all take one route. A driver who leaves at `first` arrives
 // at `earliest`. So do later ones while a bridge would hold them up, and after that the arrival
-// moves second for second with the departure.
-pub data Row { first: Int, last: Int, driving: Int, earliest: Int, route: List<Hop> }
+// moves second for second with the departure. Every copy of a row shares its route, and two rows
+// that share one are quick to compare.
+pub data Row { first: Int, last: Int, driving: Int, earliest: Int, route: Frozen<List<Hop>> }
 
 pub fn Row.arrival(self, departure: Int) -> Int { max(departure + @driving, @earliest) }
 
@@ -40,7 +41,9 @@ pub fn Table.new() -> Table {
 pub fn Table.at_destination() -> Table {
   claim result.has_arrived(0)
 
-  Table { rows: [Row { first: 0, last: end_of_time, driving: 0, earliest: 0, route: [] }] }
+  Table {
+    rows: [Row { first: 0, last: end_of_time, driving: 0, earliest: 0, route: Frozen.of([]) }],
+  }
 }
 
 pub spec fn Table.position(self, departure: Int) -> Int? {
@@ -55,7 +58,7 @@ pub spec fn Table.arrival(self, departure: Int) -> Int {
 
 pub spec fn Table.route(self, departure: Int) -> [Hop] {
   at = @position(departure) else return []
-  @rows[at].route
+  @rows[at].route.value
 }
 
 pub spec fn Table.driving(self, departure: Int) -> Int {
@@ -89,7 +92,7 @@ pub fn Table.add(edit self, take row: Row) {
   claim @rows.last() is some(added) and added.last == row.last
   claim every time in row.first..row.last + 1 {
     @arrival(time) == max(time + row.driving, row.earliest)
-      and @route(time) == row.route
+      and @route(time) == row.route.value
       and @driving(time) == row.driving
   }
 
@@ -118,16 +121,27 @@ fn continues(above: Row, row: Row) -> Bool {
 pub spec fn passes(route: [Hop], junction: Int) -> Bool { route.any(hop => hop.to == junction) }
 
 pub spec fn Table.is_usable_part(self, whole: Table, junction: Int) -> Bool {
-  @rows == whole.rows.filter(row => not passes(row.route, junction))
+  @rows == whole.rows.filter(row => not passes(row.route.value, junction))
 }
 
 // The rows that `junction` can use. A route that comes back to it is never its best, and leaving
 // those out stops an old route from going round in circles after bad news. Neighbors can still try
 // many outdated routes, each longer than the last, before the news has reached them all.
-pub fn Table.avoiding(self, junction: Int) -> Table {
+//
+// Routes are long, so it doesn't search one that `known` has for the same departure.
+pub fn Table.avoiding(self, junction: Int, known: Table) -> Table {
+  proved require every row in known.rows { not passes(row.route.value, junction) }
   claim result.is_usable_part(self, junction)
 
-  Table { rows: @rows.filter(row => not row.route.any(hop => hop.to == junction)) }
+  var rows = List<Row>(), at: Size = 0
+  rows.reserve(@rows.size)
+  for row in @rows {
+    while known.rows.get(at) is some(earlier) and earlier.last < row.last { at += 1 }
+    is_known = known.rows.get(at) is some(twin) and twin.route == row.route
+    if is_known or not row.route.any(hop => hop.to == junction) { rows.push(row) }
+  }
+
+  Table { rows }
 }
 
 // The same table without the departures before `now`.

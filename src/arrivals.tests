@@ -4,9 +4,16 @@ const around: List<Hop> = [Hop { road: 1, to: 2 }, Hop { road: 2, to: 1 }]
 // A minute over the bridge, or three around it. The bridge is open from 100 to 400.
 fn sample() -> Table {
   var arrivals = Table.new()
-  arrivals.add(Row { first: 0, last: 99, driving: 60, earliest: 60, route: over_bridge })
-  arrivals.add(Row { first: 100, last: 279, driving: 180, earliest: 280, route: around })
-  arrivals.add(Row { first: 280, last: 999, driving: 60, earliest: 460, route: over_bridge })
+  arrivals.add(Row { first: 0, last: 99, driving: 60, earliest: 60, route: Frozen.of(over_bridge) })
+  arrivals.add(Row { first: 100, last: 279, driving: 180, earliest: 280, route: Frozen.of(around) })
+  arrivals.add(Row {
+    first: 280,
+    last: 999,
+    driving: 60,
+    earliest: 460,
+    route: Frozen.of(over_bridge),
+  })
+
   arrivals
 }
 
@@ -26,15 +33,30 @@ expect arrival_by(Table.at_destination(), 500) == 500
 
 test "a row that says nothing new joins the one above" {
   var arrivals = sample()
-  arrivals.add(Row { first: 1000, last: 1999, driving: 60, earliest: 1060, route: over_bridge })
+  arrivals.add(Row {
+    first: 1000,
+    last: 1999,
+    driving: 60,
+    earliest: 1060,
+    route: Frozen.of(over_bridge),
+  })
+
   expect arrivals.rows.map(row => row.last) == [99, 279, 1999]
 
-  arrivals.add(Row { first: 2000, last: 2999, driving: 60, earliest: 2061, route: over_bridge })
+  arrivals.add(Row {
+    first: 2000,
+    last: 2999,
+    driving: 60,
+    earliest: 2061,
+    route: Frozen.of(over_bridge),
+  })
+
   expect arrivals.rows.size == 4
 }
 
 test "without a row, its departures wait for the next one" {
-  arrivals = sample().avoiding(2)
+  arrivals = sample().avoiding(2, known: Table.new())
+  expect sample().avoiding(2, known: arrivals) == arrivals
   expect arrivals.rows.size == 2
   expect arrival_by(arrivals, 100) == 460
 }

@@ -201,7 +201,7 @@ pub fn Junction.receive(edit self, message: Message) {
       }
     }
     (:junction(neighbor), :arrivals(guide, arrivals)) =>
-      @guides[guide].hear_table(@exits, neighbor, message.serial, arrivals.avoiding(@number))
+      @guides[guide].hear_table(@number, @exits, neighbor, message.serial, arrivals)
     (_, :receipt) => {}
     else => panic("only bridges send notices, and only junctions send tables")
   }
@@ -231,11 +231,20 @@ fn hear_notice(edit exits: [Exit], bridge: Size, name: Text, opening: Opening) -
 }
 
 // A table that was overtaken is ignored, since it may allow for an opening that's been canceled.
-fn Guide.hear_table(edit self, exits: [Exit], neighbor: Size, serial: Int, arrivals: Table) {
+fn Guide.hear_table(
+  edit self,
+  junction: Size,
+  exits: [Exit],
+  neighbor: Size,
+  serial: Int,
+  arrivals: Table,
+) {
   claim @is_stale or identical(self, Guide { ..old self, serials: @serials })
   claim every at, seen in old @serials {
     if serial > seen and exits.get(at)?.road.to == neighbor {
-      @serials.get(at) == serial and @onward.get(at) == arrivals
+      @serials.get(at) == serial
+        and @onward.get(at) is some(part)
+        and part.is_usable_part(arrivals, junction)
     } else {
       @serials.get(at) == seen and @onward.get(at) == (old @onward).get(at)
     }
@@ -244,8 +253,9 @@ fn Guide.hear_table(edit self, exits: [Exit], neighbor: Size, serial: Int, arriv
   for at, exit in exits {
     if exit.road.to != neighbor or serial <= @serials[at] { continue }
     @serials[at] = serial
-    if @onward[at] != arrivals {
-      @onward[at] = arrivals
+    usable = arrivals.avoiding(junction, known: @onward[at])
+    if @onward[at] != usable {
+      @onward[at] = usable
       @is_stale = true
     }
   }
@@ -301,9 +311,9 @@ fn Guide.refresh(edit self, junction: Size, exits: [Exit], now: Int) -> Bool {
   claim if result {
     every row in @arrivals.rows {
       if @destination == junction {
-        row.route.size == 0
+        row.route.value.size == 0
       } else {
-        is_made_from(row.route, exits, @onward)
+        is_made_from(row.route.value, exits, @onward)
       }
     }
   }

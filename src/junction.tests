@@ -32,7 +32,7 @@ fn steady(driving: Size, stops: [Int]) -> Table {
   require driving <= 1000
 
   var arrivals = Table.new()
-  route = stops.map(to => Hop { road: 9, to })
+  route = Frozen.of(stops.map(to => Hop { road: 9, to }))
   arrivals.add(Row { first: 0, last: 9999, driving, earliest: driving, route })
   arrivals
 }

@@ -14,5 +14,5 @@ pub spec fn is_simple_route(city: City, start: Int, route: [Hop], end: Int) -> B
 }
 
 pub spec fn has_simple_routes(city: City, start: Int, arrivals: Table, end: Int) -> Bool {
-  every row in arrivals.rows { is_simple_route(city, start, row.route, end) }
+  every row in arrivals.rows { is_simple_route(city, start, row.route.value, end) }
 }

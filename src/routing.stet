@@ -71,7 +71,7 @@ pub spec fn is_best_table(arrivals: Table, exits: [Exit], onward: [Table], now: 
 // The route is an exit, followed by one of the routes in the table at its far end.
 pub spec fn is_made_from(route: [Hop], exits: [Exit], onward: [Table]) -> Bool {
   onward.size == exits.size and any at in 0..exits.size {
-    any row in onward[at].rows { route == [exits[at].hop()] + row.route }
+    any row in onward[at].rows { route == [exits[at].hop()] + row.route.value }
   }
 }
 
@@ -79,7 +79,7 @@ pub spec fn is_made_from(route: [Hop], exits: [Exit], onward: [Table]) -> Bool {
 pub fn build_table(exits: [Exit], onward: [Table], now: Int) -> Table {
   require onward.size == exits.size, now >= 0
   claim is_best_table(result, exits, onward, now)
-  claim every row in result.rows { is_made_from(row.route, exits, onward) }
+  claim every row in result.rows { is_made_from(row.route.value, exits, onward) }
 
   var arrivals = Table.new(), departure = now
   loop {
@@ -89,7 +89,7 @@ pub fn build_table(exits: [Exit], onward: [Table], now: Int) -> Table {
       departure == now
     }
 
-    invariant every above in arrivals.rows { is_made_from(above.route, exits, onward) }
+    invariant every above in arrivals.rows { is_made_from(above.route.value, exits, onward) }
     invariant every time in now..departure {
       is_best(
         exits,
@@ -112,10 +112,17 @@ pub fn build_table(exits: [Exit], onward: [Table], now: Int) -> Table {
 fn next_row(exits: [Exit], onward: [Table], departure: Int) -> Row? {
   proved require onward.size == exits.size and departure >= 0
   claim if result is some(row) { row.first == departure and is_sound(row) }
-  claim if result is some(row) { is_made_from(row.route, exits, onward) }
+  claim if result is some(row) { is_made_from(row.route.value, exits, onward) }
   claim if result is some(row) {
     every time in departure..row.last + 1 {
-      is_best(exits, onward, time, max(time + row.driving, row.earliest), row.driving, row.route)
+      is_best(
+        exits,
+        onward,
+        time,
+        max(time + row.driving, row.earliest),
+        row.driving,
+        row.route.value,
+      )
     }
   }
 
@@ -159,7 +166,13 @@ fn next_row(exits: [Exit], onward: [Table], departure: Int) -> Row? {
   exit = exits[best.exit]
   var route: List<Hop> = [Hop { road: exit.number, to: exit.road.to }]
   route.extend(best.onward)
-  Row { first: departure, last, driving: best.driving, earliest: best.earliest, route }
+  Row {
+    first: departure,
+    last,
+    driving: best.driving,
+    earliest: best.earliest,
+    route: Frozen.of(route),
+  }
 }
 
 spec fn is_offer(offer: Offer, exits: [Exit], onward: [Table], departure: Int) -> Bool {
@@ -196,7 +209,7 @@ fn offer_by(exits: [Exit], onward: [Table], at: Size, departure: Int) -> Offer? 
     last: min(gap.last - road.approach, row.last - road.seconds()),
     driving: road.seconds() + row.driving,
     earliest: row.arrival(far_end),
-    onward: row.route,
+    onward: row.route.value,
   }
 }
 

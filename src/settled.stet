@@ -166,7 +166,7 @@ pub spec fn World.usual_route(self, start: Int) -> [Hop] {
   require @has_table(start)
 
   last = @table_at(start).rows.last() else return []
-  last.route
+  last.route.value
 }
 
 // The usual route is a real one, and none is shorter. A settled sign says "detour" just when its

@@ -15,7 +15,7 @@ proof fn new_routes_are_simple(
   require every message in received { carries_simple_routes(city, message) }
   claim every at, exit in exits {
     every row in guide.onward[at].rows {
-      is_simple_route(city, junction, [exit.hop()] + row.route, guide.destination)
+      is_simple_route(city, junction, [exit.hop()] + row.route.value, guide.destination)
     }
   }
 }

@@ -12,7 +12,8 @@ proof fn usual_route_is_shortest(world: World, start: Int, other: [Hop]) {
 
   require world.now <= usual.last
 
-  claim world.leads_there(start, usual.route) and length(world.city, usual.route) == usual.driving
+  claim world.leads_there(start, usual.route.value)
+    and length(world.city, usual.route.value) == usual.driving
   claim usual.driving <= length(world.city, other)
 
   route_is_real(world, start, usual.last)
