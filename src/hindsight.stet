@@ -1,7 +1,7 @@
 // What the bridges really do, once all of a scenario's orders have been carried out.
 import ./bridge { Bridge }
-import ./closures { Span }
 import ./scenario { Scenario }
+import ./spans { Span }
 
 // Bridges that announced at midnight just what they'd really do. The simulation's own won't serve,
 // even at the end of the day, since a cancellation erases the part of an opening that did happen.

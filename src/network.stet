@@ -1,7 +1,7 @@
 // A simulated network that loses, repeats, delays and so reorders messages.
 import random
-import ./closures { Closures }
 import ./messages { Message, Node }
+import ./spans { SpanSet }
 import ./times { Seconds, Time }
 
 pub type Percent = Int where 0 <= it <= 100
@@ -19,7 +19,7 @@ pub data Traffic { sent: Int = 0, duplicated: Int = 0, lost: Int = 0 }
 pub type Network {
   pub readonly traffic: Traffic = Traffic {},
   faults: Faults,
-  outages: Map<Node, Closures>,
+  outages: Map<Node, SpanSet>,
   rng: random.Rng,
   in_flight: Map<Int, List<Message>> = Map(),  // by the second of arrival
   pub readonly accepted: ProofOnly<List<Message>> = proof_only([]),
@@ -31,9 +31,9 @@ pub type Network {
 
 pub fn Network.new(faults: Faults, outages: [Outage]) -> Network {
   // In this order each goes at the end of its list, which is where it's quick to add.
-  var by_node = Map<Node, Closures>()
+  var by_node = Map<Node, SpanSet>()
   for outage in outages.sorted_by(outage => outage.start) {
-    by_node.get_or_insert(outage.node, Closures.new()).add(outage.start, outage.end)
+    by_node.get_or_insert(outage.node, SpanSet.new()).add(outage.start, outage.end)
   }
 
   Network { faults, outages: by_node, rng: random.new(faults.seed) }
@@ -65,7 +65,7 @@ fn Network.send_copy(edit self, message: Message, now: Int) {
 fn Network.happens(edit self, chance: Percent) -> Bool { @rng.below(100) < chance }
 
 fn Network.is_down(self, node: Node, time: Int) -> Bool {
-  @outages.get(node) is some(closures) and closures.has(time)
+  @outages.get(node) is some(down) and down.has(time)
 }
 
 // The messages that arrive in this second, in any order.

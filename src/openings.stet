@@ -1,5 +1,5 @@
 // What one node knows about a bridge's openings, and when a driver can cross.
-import ./closures { Closures }
+import ./spans { SpanSet }
 import ./times { Time, clock_limit, end_of_time }
 
 // A planned opening stops traffic from the second `start` until just before the second `end`.
@@ -10,7 +10,7 @@ pub type Opening = planned(start: Time, end: Time, revision: u32) | canceled
 // A canceled opening is kept, since its announcement may still be on the way.
 pub type Schedule {
   pub readonly openings: Map<Text, Opening> = Map(),
-  closures: Closures = Closures.new(),
+  closures: SpanSet = SpanSet.new(),
 }
   claim every time: Int { @closures.covers(time) == @stops_traffic(time) }
 
@@ -94,13 +94,13 @@ fn lies_within(opening: Opening?, start: Time, end: Time) -> Bool {
   start <= own_start and own_end <= end
 }
 
-fn closures_of(openings: Map<Text, Opening>) -> Closures {
+fn closures_of(openings: Map<Text, Opening>) -> SpanSet {
   claim every time: Int {
     result.covers(time)
       == any _, opening in openings { opening is :planned(start, end, _) and start <= time < end }
   }
 
-  var closures = Closures.new()
+  var closures = SpanSet.new()
   for _, opening in openings {
     if opening is :planned(start, end, _) { closures.add(start, end) }
   }

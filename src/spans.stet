@@ -1,34 +1,33 @@
-// The spans of time in which a bridge stops traffic or a link is down, kept in order so that one is
-// quick to find.
-import ./times { Time }
+// A set of seconds, such as those in which a bridge stops traffic or a link is down. It's kept as
+// spans in order, so that one is quick to find.
 
-// Traffic is stopped from the second `start` until just before the second `end`.
-pub data Span { start: Time, end: Time }
+// From the second `start` until just before the second `end`.
+pub data Span { start: Int, end: Int }
 
-// Spans that overlap or touch are joined, so traffic can cross at the end of each.
-pub type Closures { pub readonly spans: List<Span> = [] }
+// Spans that overlap or touch are joined, so the `end` of each is outside the set.
+pub type SpanSet { pub readonly spans: List<Span> = [] }
   claim every span in @spans { span.start < span.end }
   claim every j in 0..@spans.size {
     every i in 0..j { @spans[i].end < @spans[j].start }
   }
 
-pub fn Closures.new() -> Closures {
+pub fn SpanSet.new() -> SpanSet {
   claim result.spans.size == 0
 
-  Closures {}
+  SpanSet {}
 }
 
-pub spec fn Closures.covers(self, time: Int) -> Bool {
+pub spec fn SpanSet.covers(self, time: Int) -> Bool {
   any span in @spans { span.start <= time < span.end }
 }
 
-pub fn Closures.has(self, time: Int) -> Bool {
+pub fn SpanSet.has(self, time: Int) -> Bool {
   claim result == @covers(time)
 
   @spans.get(@spans.partition_point(span => span.end <= time)) is some(next) and next.start <= time
 }
 
-pub fn Closures.add(edit self, start: Time, end: Time) {
+pub fn SpanSet.add(edit self, start: Int, end: Int) {
   claim every time: Int {
     @covers(time) == ((old self).covers(time) or start <= time < end)
   }
