@@ -1,4 +1,5 @@
 // A junction's table for one destination: arrival time against departure time.
+import ./spans { SpanSet }
 import ./times { end_of_time }
 
 // One step of a route: the road to take, and the junction at its far end.
@@ -64,6 +65,12 @@ pub spec fn Table.route(self, departure: Int) -> [Hop] {
 pub spec fn Table.driving(self, departure: Int) -> Int {
   at = @position(departure) else return 0
   @rows[at].driving
+}
+
+pub spec fn Table.agrees_with(self, other: Table, departure: Int) -> Bool {
+  @arrival(departure) == other.arrival(departure)
+    and @route(departure) == other.route(departure)
+    and @driving(departure) == other.driving(departure)
 }
 
 pub spec fn Table.has_arrived(self, now: Int) -> Bool {
@@ -159,4 +166,34 @@ pub fn Table.starting_at(self, now: Int) -> Table {
   }
 
   Table { rows }
+}
+
+// The departures for which the two tables give different answers.
+pub fn Table.differences(self, other: Table) -> SpanSet {
+  claim every time: Int { time < 0 or result.covers(time) or @agrees_with(other, time) }
+
+  var found = SpanSet.new(), start = 0, own_at: Size = 0, other_at: Size = 0
+  while @rows.get(own_at) is some(own) and other.rows.get(other_at) is some(rival) {
+    invariant start >= 0
+    invariant every time in 0..start { found.covers(time) or @agrees_with(other, time) }
+    invariant every at, row in @rows { (at < own_at) == (row.last < start) }
+    invariant every at, row in other.rows { (at < other_at) == (row.last < start) }
+
+    end = min(own.last, rival.last) + 1
+    if own.driving != rival.driving or own.route != rival.route {
+      found.add(start, end)
+    } else if own.arrival(start) != rival.arrival(start) {
+      // They agree again once the longer wait is over.
+      found.add(start, min(end, max(own.earliest, rival.earliest) - own.driving))
+    }
+
+    if own.last < end { own_at += 1 }
+    if rival.last < end { other_at += 1 }
+    start = end
+  }
+
+  // One of them may go on after the other has ended.
+  if @rows.last() is some(row) { found.add(start, row.last + 1) }
+  if other.rows.last() is some(row) { found.add(start, row.last + 1) }
+  found
 }

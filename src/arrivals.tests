@@ -69,3 +69,45 @@ test "dropping the past leaves the future alone" {
     expect arrival_by(trimmed, departure) == arrival_by(sample(), departure)
   }
 }
+
+type Few = Int where 0 <= it <= 5
+data Stretch { seconds: Few, wait: Few, goes_around: Bool }
+
+fn table_of(stretches: [Stretch]) -> Table {
+  var arrivals = Table.new(), first = 0, latest = 0
+  for stretch in stretches {
+    driving = if stretch.goes_around { 3 } else { 1 }
+    row = Row {
+      first,
+      last: first + stretch.seconds,
+      driving,
+      earliest: max(first + driving + stretch.wait, latest),
+      route: Frozen.of(if stretch.goes_around { around } else { over_bridge }),
+    }
+
+    first = row.last + 1
+    latest = row.arrival(row.last)
+    arrivals.add(row)
+  }
+
+  arrivals
+}
+
+fn Table.answer(self, departure: Int) -> (Int, List<Hop>)? {
+  row = try @row_for(departure)
+  (row.arrival(departure), row.route.value)
+}
+
+test "two tables' differences are just the departures that they answer differently" (
+  own: List<Stretch>,
+  other: List<Stretch>,
+  has_gaps: Bool,
+) {
+  a = table_of(own)
+  b = if has_gaps { table_of(other).avoiding(2, known: Table.new()) } else { table_of(other) }
+  found = a.differences(b)
+  expect b.differences(a) == found
+  for departure in 0..100 {
+    expect found.has(departure) == (a.answer(departure) != b.answer(departure))
+  }
+}
