@@ -118,6 +118,49 @@ pub fn Table.add(edit self, take row: Row) {
   }
 }
 
+// Adds what `other` says of the departures from `first` to `last`, or as many as it has a route
+// for.
+pub fn Table.add_from(edit self, other: Table, first: Int, last: Int) {
+  proved require first >= 0
+  proved require if @rows.last() is some(above) {
+    above.last == first - 1 and (first > last or @arrival(above.last) <= other.arrival(first))
+  }
+
+  claim every time in first..last + 1 { @agrees_with(other, time) }
+  claim if (old @rows).size > 0 {
+    every time in 0..first { @agrees_with(old self, time) }
+  }
+
+  claim every row in @rows { row.last <= max(last, first - 1) }
+  claim if first > last { @rows == old @rows }
+
+  rest = other.rows[other.rows.partition_point(row => row.last < first)..]
+  @rows.reserve(rest.size)
+  var next = first
+  for row in rest {
+    if next > last { return }
+    @add(Row { ..row, first: next, last: min(row.last, last), earliest: row.arrival(next) })
+    next = row.last + 1
+  }
+}
+
+// Whether the table already says all that the row does.
+pub fn Table.includes(self, row: Row) -> Bool {
+  claim if result {
+    every time in row.first..row.last + 1 {
+      @arrival(time) == max(time + row.driving, row.earliest)
+        and @route(time) == row.route.value
+        and @driving(time) == row.driving
+    }
+  }
+
+  @row_for(row.first) is some(own)
+    and own.last >= row.last
+    and own.driving == row.driving
+    and own.arrival(row.first) == row.earliest
+    and own.route == row.route
+}
+
 fn continues(above: Row, row: Row) -> Bool {
   above.last + 1 == row.first
     and above.driving == row.driving
@@ -146,23 +189,6 @@ pub fn Table.avoiding(self, junction: Int, known: Table) -> Table {
     while known.rows.get(at) is some(earlier) and earlier.last < row.last { at += 1 }
     is_known = known.rows.get(at) is some(twin) and twin.route == row.route
     if is_known or not row.route.any(hop => hop.to == junction) { rows.push(row) }
-  }
-
-  Table { rows }
-}
-
-// The same table without the departures before `now`.
-pub fn Table.starting_at(self, now: Int) -> Table {
-  claim every time in now..end_of_time + 1 {
-    result.arrival(time) == @arrival(time)
-      and result.route(time) == @route(time)
-      and result.driving(time) == @driving(time)
-  }
-
-  var rows = copy @rows[@rows.partition_point(row => row.last < now)..]
-  if edit rows.first() is some(row) and row.first < now {
-    row.earliest = row.arrival(now)
-    row.first = now
   }
 
   Table { rows }

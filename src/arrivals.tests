@@ -63,7 +63,8 @@ test "without a row, its departures wait for the next one" {
 
 test "dropping the past leaves the future alone" {
   now = each(0, 50, 100, 300, 450, 1000)
-  trimmed = sample().starting_at(now)
+  var trimmed = Table.new()
+  trimmed.add_from(sample(), now, end_of_time)
   expect trimmed.rows.all(row => row.first >= now)
   for departure in now..1001 {
     expect arrival_by(trimmed, departure) == arrival_by(sample(), departure)

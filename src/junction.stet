@@ -8,7 +8,9 @@ import ./knowledge { known_opening, newest_table }
 import ./messages { Message, Node, Outbox, last_about }
 import ./openings { Opening, Schedule, combined }
 import ./routes { has_simple_routes, is_simple_route }
-import ./routing { Exit, build_table, is_best_table, is_made_from }
+import ./routing { Exit, is_best_except, is_made_from, revise_table }
+import ./spans { SpanSet }
+import ./times { end_of_time }
 
 // What a junction keeps for one destination.
 pub data Guide {
@@ -16,16 +18,20 @@ pub data Guide {
   arrivals: Table,
   onward: List<Table>,  // for each exit, the usable part of the table at its far end
   serials: List<Int>,   // for each exit, the message that its table came in
-  is_stale: Bool,       // whether there's news that `arrivals` doesn't allow for yet
-  refreshed_at: Int = 0,
+  stale: SpanSet,       // the departures for which `arrivals` may not allow for the news yet
+  refreshed_at: Size = 0,
 }
 
-// The table is the best that can be made of what the junction has heard.
+fn all_departures() -> SpanSet { SpanSet.of(0, end_of_time + 1) }
+
+pub fn Guide.is_stale(self) -> Bool { not @stale.spans.is_empty() }
+
+// Where it isn't stale, the table is the best that can be made of what the junction has heard.
 pub spec fn Guide.is_current(self, junction: Size, exits: [Exit]) -> Bool {
   if @destination == junction {
-    @arrivals.has_arrived(@refreshed_at)
+    @is_stale() or @arrivals.has_arrived(@refreshed_at)
   } else {
-    is_best_table(@arrivals, exits, @onward, @refreshed_at)
+    is_best_except(@arrivals, @stale, exits, @onward, @refreshed_at)
   }
 }
 
@@ -66,7 +72,7 @@ pub type Junction {
   pub readonly outbox: Outbox,
   pub readonly city: ProofOnly<City>,  // only for proofs
 }
-  claim every guide in @guides { guide.is_stale or guide.is_current(@number, @exits) }
+  claim every guide in @guides { guide.is_current(@number, @exits) }
   claim @outbox.owner == :junction(@number)
   claim are_exits_of(@exits, @number, @city)
   claim every road in @city.roads { road.to != @number or @feeders.has(road.from) }
@@ -160,7 +166,7 @@ pub fn Junction.new(number: Size, city: City) -> Junction {
     arrivals: Table.new(),
     onward: List.filled(exits.size, Table.new()),
     serials: List.filled(exits.size, 0),
-    is_stale: true,
+    stale: all_departures(),
   })
 
   feeders = city.starts_of(road => road.to == number)
@@ -197,7 +203,7 @@ pub fn Junction.receive(edit self, message: Message) {
     (:bridge(bridge), :notice(name, opening)) => {
       is_news = hear_notice(edit @exits, bridge, name, opening)
       if is_news {
-        for edit guide in @guides { guide.is_stale = true }
+        for edit guide in @guides { guide.stale = all_departures() }
       }
     }
     (:junction(neighbor), :arrivals(guide, arrivals)) =>
@@ -239,7 +245,13 @@ fn Guide.hear_table(
   serial: Int,
   arrivals: Table,
 ) {
-  claim @is_stale or identical(self, Guide { ..old self, serials: @serials })
+  proved require every part in @onward {
+    every row in part.rows { not passes(row.route.value, junction) }
+  }
+
+  proved require @is_current(junction, exits)
+  claim @is_current(junction, exits)
+  claim @serials != old @serials or identical(self, old self)
   claim every at, seen in old @serials {
     if serial > seen and exits.get(at)?.road.to == neighbor {
       @serials.get(at) == serial
@@ -254,21 +266,24 @@ fn Guide.hear_table(
     if exit.road.to != neighbor or serial <= @serials[at] { continue }
     @serials[at] = serial
     usable = arrivals.avoiding(junction, known: @onward[at])
-    if @onward[at] != usable {
-      @onward[at] = usable
-      @is_stale = true
+    for span in usable.differences(@onward[at]).spans {
+      affected = exit.departures_reaching(span)
+      @stale.add(affected.start, affected.end)
     }
+
+    @onward[at] = usable
   }
 }
 
 // Works in this second's news, and returns the messages to send.
 pub fn Junction.tick(edit self, now: Int) -> List<Message> {
   require now >= 0
+  proved require @is_good_from(now)
   claim identical(@exits, old @exits)
   claim @number == old @number and @city == old @city
   claim @outbox.received == (old @outbox).received and @outbox.sent == (old @outbox).sent + result
-  claim if (old self).is_good_from(now) { @is_good_from(now) }
-  claim every guide in @guides { not guide.is_stale }
+  claim @is_good_from(now)
+  claim every guide in @guides { not guide.is_stale() }
 
   for at, edit guide in @guides {
     invariant every other, each in @guides {
@@ -282,7 +297,7 @@ pub fn Junction.tick(edit self, now: Int) -> List<Message> {
     invariant every message in @outbox.posted { carries_simple_routes(@city, message) }
 
     proof new_routes_are_simple(@city, @number, @exits, guide, at, @outbox.received)
-    if guide.is_stale and guide.refresh(@number, @exits, now) {
+    if guide.is_stale() and guide.refresh(@number, @exits, now) {
       publish(edit @outbox, @feeders, at, guide.arrivals, now)
     }
   }
@@ -306,7 +321,8 @@ fn publish(edit outbox: Outbox, feeders: [Size], guide: Size, arrivals: Table, n
 // Returns whether anything changed for a driver who has yet to leave. If not, the news stops here.
 fn Guide.refresh(edit self, junction: Size, exits: [Exit], now: Int) -> Bool {
   require now >= 0
-  claim not @is_stale and @is_current(junction, exits)
+  proved require @is_current(junction, exits) and @refreshed_at <= now
+  claim not @is_stale() and @is_current(junction, exits)
   claim result or @arrivals == old @arrivals
   claim if result {
     every row in @arrivals.rows {
@@ -318,19 +334,18 @@ fn Guide.refresh(edit self, junction: Size, exits: [Exit], now: Int) -> Bool {
     }
   }
 
-  fresh = if @destination == junction {
-    Table.at_destination().starting_at(now)
+  stale = replace(edit @stale, SpanSet.new())
+  @refreshed_at = now
+  if @destination == junction {
+    if @arrivals == Table.at_destination() { return false }
+    @arrivals = Table.at_destination()
   } else {
-    build_table(exits, @onward, now)
+    @arrivals = revise_table(@arrivals, stale, exits, @onward, now) else return false
   }
 
-  @is_stale = false
-  @refreshed_at = now
-  if @arrivals.starting_at(now) == fresh { return false }
-  @arrivals = fresh
   true
 }
 
 pub fn Junction.is_settled(self) -> Bool {
-  @outbox.is_empty() and not @guides.any(guide => guide.is_stale)
+  @outbox.is_empty() and not @guides.any(guide => guide.is_stale())
 }

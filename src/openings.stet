@@ -143,3 +143,12 @@ pub fn Schedule.next_gap(self, time: Int) -> Gap {
 
   Gap { first, last: if spans.get(next) is some(span) { span.start - 1 } else { end_of_time } }
 }
+
+// Drivers who reach the bridge before this second are across before `time`.
+pub fn Schedule.first_held_until(self, time: Int) -> Int {
+  claim every second: Int { second >= result or @crossing_time(second) < time }
+
+  spans = @closures.spans
+  span = spans.get(spans.partition_point(span => span.end < time)) else return time
+  min(span.start, time)
+}

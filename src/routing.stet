@@ -2,6 +2,7 @@
 import ./arrivals { Hop, Row, Table, is_sound }
 import ./city { Road }
 import ./openings { Schedule }
+import ./spans { Span, SpanSet }
 import ./times { end_of_time }
 
 // A road out of a junction, with the openings that the junction has heard of on it.
@@ -13,6 +14,18 @@ data Offer { exit: Size, last: Int, driving: Int, earliest: Int, onward: [Hop] }
 
 pub spec fn Exit.far_end(self, departure: Int) -> Int {
   @schedule.crossing_time(departure + @road.approach) + @road.beyond
+}
+
+// The departures that may get to the far end within `span`.
+pub fn Exit.departures_reaching(self, span: Span) -> Span {
+  claim every time: Int {
+    if span.start <= @far_end(time) < span.end { result.start <= time < result.end }
+  }
+
+  Span {
+    start: @schedule.first_held_until(span.start - @road.beyond) - @road.approach,
+    end: span.end - @road.seconds(),
+  }
 }
 
 pub spec fn Exit.hop(self) -> Hop { Hop { road: @number, to: @road.to } }
@@ -55,16 +68,23 @@ pub spec fn is_best(
     })
 }
 
+pub spec fn is_best_at(arrivals: Table, exits: [Exit], onward: [Table], time: Int) -> Bool {
+  is_best(exits, onward, time, arrivals.arrival(time), arrivals.driving(time), arrivals.route(time))
+}
+
 pub spec fn is_best_table(arrivals: Table, exits: [Exit], onward: [Table], now: Int) -> Bool {
+  every time in now..end_of_time + 1 { is_best_at(arrivals, exits, onward, time) }
+}
+
+pub spec fn is_best_except(
+  arrivals: Table,
+  stale: SpanSet,
+  exits: [Exit],
+  onward: [Table],
+  now: Int,
+) -> Bool {
   every time in now..end_of_time + 1 {
-    is_best(
-      exits,
-      onward,
-      time,
-      arrivals.arrival(time),
-      arrivals.driving(time),
-      arrivals.route(time),
-    )
+    stale.covers(time) or is_best_at(arrivals, exits, onward, time)
   }
 }
 
@@ -75,37 +95,42 @@ pub spec fn is_made_from(route: [Hop], exits: [Exit], onward: [Table]) -> Bool {
   }
 }
 
-// The table for departures from `now` on. `onward` has the table at the far end of each exit.
-pub fn build_table(exits: [Exit], onward: [Table], now: Int) -> Table {
+// Works out the `stale` departures again, and returns the table for departures from `now` on, or
+// none if `kept` is still right. `onward` has the table at the far end of each exit. A table has
+// rows for every opening still to come, and news concerns only a few, so the others are just
+// copied.
+pub fn revise_table(
+  kept: Table,
+  stale: SpanSet,
+  exits: [Exit],
+  onward: [Table],
+  now: Int,
+) -> Table? {
   require onward.size == exits.size, now >= 0
-  claim is_best_table(result, exits, onward, now)
-  claim every row in result.rows { is_made_from(row.route.value, exits, onward) }
+  proved require is_best_except(kept, stale, exits, onward, now)
+  claim is_best_table(result else kept, exits, onward, now)
 
-  var arrivals = Table.new(), departure = now
-  loop {
-    invariant if arrivals.rows.last() is some(above) {
-      above.last == departure - 1 and departure > now
-    } else {
-      departure == now
+  // `revised` has the departures before `done`, and `kept` is right from there until `checked`.
+  var revised = Table.new(), done = now, checked = now
+  while stale.first_from(checked) is some(departure) {
+    row = next_row(exits, onward, departure) else {
+      // There's no route from here on, so the table has to end.
+      if kept.row_for(departure) is none { break }
+      revised.add_from(kept, done, departure - 1)
+      return revised
     }
 
-    invariant every above in arrivals.rows { is_made_from(above.route.value, exits, onward) }
-    invariant every time in now..departure {
-      is_best(
-        exits,
-        onward,
-        time,
-        arrivals.arrival(time),
-        arrivals.driving(time),
-        arrivals.route(time),
-      )
+    checked = row.last + 1
+    if not kept.includes(row) {
+      revised.add_from(kept, done, departure - 1)
+      revised.add(row)
+      done = checked
     }
-
-    row = next_row(exits, onward, departure) else return arrivals
-
-    departure = row.last + 1
-    arrivals.add(row)
   }
+
+  if done == now { return none }
+  revised.add_from(kept, done, end_of_time)
+  revised
 }
 
 // The best way to leave at `departure`, for as long as it's sure to stay the best.

@@ -11,6 +11,10 @@ fn outline(arrivals: Table) -> List<(Int, Int, Int)> {
   arrivals.rows.map(row => (row.first, row.earliest, row.route[0].road))
 }
 
+fn build_table(exits: [Exit], onward: [Table], now: Int) -> Table {
+  revise_table(Table.new(), SpanSet.of(0, end_of_time + 1), exits, onward, now) else Table.new()
+}
+
 fn table_beside_destination(exits: [Exit]) -> Table {
   build_table(exits, List.filled(exits.size, Table.at_destination()), 0)
 }

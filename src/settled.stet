@@ -81,7 +81,7 @@ spec fn World.is_caught_up(self, number: Int) -> Bool {
   guide = junction.guides[@guide]
   junction.number == number
     and @city.destinations.get(@guide) == guide.destination
-    and not guide.is_stale
+    and not guide.is_stale()
     and guide.refreshed_at <= @now
     and guide.onward.size == junction.exits.size
     and every at, exit in junction.exits {

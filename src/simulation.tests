@@ -1,11 +1,13 @@
 import random
 import ./advice { Verdict, advise }
-import ./arrivals { Row }
+import ./arrivals { Row, Table }
 import ./bridge { Order }
 import ./city { City }
 import ./model { Directions, Model, quiet_time, random_city, random_faults, random_scenario }
+import ./routing { revise_table }
 import ./scenario { parse }
-import ./times { Time, hour }
+import ./spans { SpanSet }
+import ./times { Time, end_of_time, hour }
 
 // Even at 60% loss, no random day comes near this.
 const patience = 5000
@@ -62,6 +64,35 @@ test "whenever news has settled, every table is exact, and it does settle" (seed
   }
 
   expect simulation.is_settled()
+}
+
+fn future_of(arrivals: Table, now: Int) -> Table {
+  var future = Table.new()
+  future.add_from(arrivals, now, end_of_time)
+  future
+}
+
+// Each new table is sent, so one that said nothing new would change the counts of messages.
+test "a table is as if built from nothing, and is replaced only if it says something new" (
+  seed: u32,
+) {
+  var rng = random.new(seed)
+  var simulation = Simulation.new(random_scenario(edit rng), random_faults(edit rng))
+  for now in 0..quiet_time {
+    before = simulation.junctions
+    simulation.run_through(now)
+    for number, junction in simulation.junctions {
+      for at, guide in junction.guides {
+        if guide.destination == number { continue }
+        all = SpanSet.of(0, end_of_time + 1)
+        built = revise_table(Table.new(), all, junction.exits, guide.onward, now) else Table.new()
+        expect future_of(guide.arrivals, now) == built
+
+        previous = before[number].guides[at].arrivals
+        expect (guide.arrivals == previous) == (future_of(previous, now) == built)
+      }
+    }
+  }
 }
 
 fn expect_simple_route(city: City, start: Int, destination: Int, row: Row) {

@@ -17,6 +17,14 @@ pub fn SpanSet.new() -> SpanSet {
   SpanSet {}
 }
 
+pub fn SpanSet.of(start: Int, end: Int) -> SpanSet {
+  claim every time: Int { result.covers(time) == (start <= time < end) }
+
+  var set = SpanSet.new()
+  set.add(start, end)
+  set
+}
+
 pub spec fn SpanSet.covers(self, time: Int) -> Bool {
   any span in @spans { span.start <= time < span.end }
 }
@@ -24,7 +32,18 @@ pub spec fn SpanSet.covers(self, time: Int) -> Bool {
 pub fn SpanSet.has(self, time: Int) -> Bool {
   claim result == @covers(time)
 
-  @spans.get(@spans.partition_point(span => span.end <= time)) is some(next) and next.start <= time
+  @first_from(time) == time
+}
+
+// The first second in the set that isn't before `time`.
+pub fn SpanSet.first_from(self, time: Int) -> Int? {
+  claim if result is some(first) { first >= time and @covers(first) }
+  claim every second: Int {
+    if second >= time and @covers(second) { result is some(first) and first <= second }
+  }
+
+  next = try @spans.get(@spans.partition_point(span => span.end <= time))
+  max(next.start, time)
 }
 
 pub fn SpanSet.add(edit self, start: Int, end: Int) {
