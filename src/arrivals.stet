@@ -91,6 +91,13 @@ pub fn Table.row_for(self, departure: Int) -> read Row? {
   @rows.get(@rows.partition_point(row => row.last < departure))
 }
 
+// The row for this departure, and a few on each side of it, however long the table is.
+pub fn Table.rows_near(self, departure: Int) -> [Row] {
+  reach = 16
+  at = @rows.partition_point(row => row.last < departure)
+  @rows[max(at - reach, 0)..min(at + reach, @rows.size)]
+}
+
 // Adds the next departures. They join the last row if it already says the same about them, so that
 // two tables which give the same answers have the same rows.
 pub fn Table.add(edit self, take row: Row) {

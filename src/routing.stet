@@ -113,7 +113,7 @@ pub fn revise_table(
   // `revised` has the departures before `done`, and `kept` is right from there until `checked`.
   var revised = Table.new(), done = now, checked = now
   while stale.first_from(checked) is some(departure) {
-    row = next_row(exits, onward, departure) else {
+    row = next_row(kept, exits, onward, departure) else {
       // There's no route from here on, so the table has to end.
       if kept.row_for(departure) is none { break }
       revised.add_from(kept, done, departure - 1)
@@ -134,7 +134,7 @@ pub fn revise_table(
 }
 
 // The best way to leave at `departure`, for as long as it's sure to stay the best.
-fn next_row(exits: [Exit], onward: [Table], departure: Int) -> Row? {
+fn next_row(kept: Table, exits: [Exit], onward: [Table], departure: Int) -> Row? {
   proved require onward.size == exits.size and departure >= 0
   claim if result is some(row) { row.first == departure and is_sound(row) }
   claim if result is some(row) { is_made_from(row.route.value, exits, onward) }
@@ -189,15 +189,25 @@ fn next_row(exits: [Exit], onward: [Table], departure: Int) -> Row? {
   prove every time in departure..last + 1 { wins_ties(exits, onward, time, best.exit) }
 
   exit = exits[best.exit]
-  var route: List<Hop> = [Hop { road: exit.number, to: exit.road.to }]
-  route.extend(best.onward)
-  Row {
-    first: departure,
-    last,
-    driving: best.driving,
-    earliest: best.earliest,
-    route: Frozen.of(route),
+  hop = Hop { road: exit.number, to: exit.road.to }
+  route = shared_route(hop, best, kept.rows_near(departure))
+  Row { first: departure, last, driving: best.driving, earliest: best.earliest, route }
+}
+
+// The route that begins with `hop` and goes on as the offer does. A long table keeps coming back to
+// a few routes, so sharing one that `rows` already have saves most of its memory.
+fn shared_route(hop: Hop, offer: Offer, rows: [Row]) -> Frozen<List<Hop>> {
+  claim result.value == [hop] + offer.onward
+
+  for row in rows {
+    if row.driving == offer.driving
+        and row.route.first() == hop
+        and row.route[1..] == offer.onward {
+      return row.route
+    }
   }
+
+  Frozen.of([hop] + offer.onward)
 }
 
 spec fn is_offer(offer: Offer, exits: [Exit], onward: [Table], departure: Int) -> Bool {
