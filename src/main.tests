@@ -525,3 +525,378 @@ test "a bad shortening, or a change after the shortened end, is refused by line"
     expect run_command("-", input: barge + too_late) == refusal("line 9: that opening is over")
   })
 }
+
+const side_street = """
+  bridge Lock Near Quay 10s 10s
+  road Near Side 30s
+  road Side Quay 2m
+  destination Quay
+  sign Near
+
+  """
+
+const no_faults = "--loss 0 --duplicates 0 --max-delay 1s"
+
+fn expect_output(input: Str, options: Str, report: Str) {
+  with_tool(() => {
+    expect run_command("- {options}", input: input)
+      == CommandResult { exit_code: 0, stdout: "{report}\n" }
+  })
+}
+
+test "a neighbor's old table puts no wait on a route that has no bridge" with scenarios {
+  lines = """
+    07:00 announce Lock tug 08:20 08:30
+    07:55 announce Lock barge 08:00 08:25
+    outage Side 07:50 08:30
+    """
+  report = """
+    Announcements
+    time      bridge  news                             settled after
+    07:00:00  Lock    tug from 08:20:00 to 08:30:00    12s
+    07:55:00  Lock    barge from 08:00:00 to 08:25:00  35m8s
+
+    Sign at Near, for Quay
+    from      to        advice  trip             route        with full knowledge
+    07:55:00  07:59:49  clear   takes 20s        [Lock] Quay  same
+    07:59:50  08:27:39  detour  takes 2m30s      Side Quay    same
+    08:27:40  08:29:49  wait    arrive 08:30:10  [Lock] Quay  same
+    08:29:50  08:34:59  clear   takes 20s        [Lock] Quay  same
+
+    Totals
+    readings                    news settled  news spreading  worst error
+    best route, exact time               292           2,108            -
+    best route, time too early             0               0            -
+    best route, time too late              0               0            -
+    as fast, but more driving              0               0            -
+    slower route                           0               0            -
+    missed a route                         0               0            -
+    Messages: 452 sent, 19 duplicated, 437 lost
+    """
+  expect_output(side_street + lines, "--from 07:55 --until 08:35", report)
+}
+
+test "a canceled opening puts no wait on a route that has no bridge" with scenarios {
+  lines = """
+    07:00 announce Lock tug 08:20 08:30
+    07:52 cancel Lock tug
+    07:55 announce Lock barge 08:00 08:25
+    outage Side 07:50 08:30
+    """
+  report = """
+    Announcements
+    time      bridge  news                             settled after
+    07:00:00  Lock    tug from 08:20:00 to 08:30:00    5s
+    07:52:00  Lock    tug canceled                     38m3s
+    07:55:00  Lock    barge from 08:00:00 to 08:25:00  35m3s
+
+    Sign at Near, for Quay
+    from      to        advice  trip             route        with full knowledge
+    07:55:00  07:59:49  clear   takes 20s        [Lock] Quay  same
+    07:59:50  08:22:39  detour  takes 2m30s      Side Quay    same
+    08:22:40  08:24:49  wait    arrive 08:25:10  [Lock] Quay  same
+    08:24:50  08:34:59  clear   takes 20s        [Lock] Quay  same
+
+    Totals
+    readings                    news settled  news spreading  worst error
+    best route, exact time               297           2,103            -
+    best route, time too early             0               0            -
+    best route, time too late              0               0            -
+    as fast, but more driving              0               0            -
+    slower route                           0               0            -
+    missed a route                         0               0            -
+    Messages: 486 sent, 0 duplicated, 456 lost
+    """
+  expect_output(side_street + lines, "{no_faults} --from 07:55 --until 08:35", report)
+}
+
+test "signs and drivers go by land while that's quicker, and wait on a tie" with scenarios {
+  lines = """
+    07:55 announce Lock barge 08:00 08:25
+    outage Side 07:50 08:30
+    drivers Near Quay 08:22:38 08:22:41 1s
+    """
+  report = """
+    Announcements
+    time      bridge  news                             settled after
+    07:55:00  Lock    barge from 08:00:00 to 08:25:00  35m3s
+
+    Sign at Near, for Quay
+    from      to        advice  trip             route        with full knowledge
+    07:55:00  07:59:49  clear   takes 20s        [Lock] Quay  same
+    07:59:50  08:22:39  detour  takes 2m30s      Side Quay    same
+    08:22:40  08:24:49  wait    arrive 08:25:10  [Lock] Quay  same
+    08:24:50  08:34:59  clear   takes 20s        [Lock] Quay  same
+
+    Totals
+    readings                    news settled  news spreading  worst error
+    best route, exact time               297           2,103            -
+    best route, time too early             0               0            -
+    best route, time too late              0               0            -
+    as fast, but more driving              0               0            -
+    slower route                           0               0            -
+    missed a route                         0               0            -
+    Messages: 428 sent, 0 duplicated, 420 lost
+
+    Drivers
+    from  to    drivers  helped  harmed  with signs  no signs  hindsight  worst harm
+    Near  Quay        4       2       0       9m59s     10m2s      9m59s           -
+    all   -           4       2       0       9m59s     10m2s      9m59s           -
+
+    Trips
+    from  to    leaves    with signs  no signs  hindsight  route
+    Near  Quay  08:22:38       2m30s     2m32s      2m30s  Side Quay
+    Near  Quay  08:22:39       2m30s     2m31s      2m30s  Side Quay
+    Near  Quay  08:22:40       2m30s     2m30s      2m30s  [Lock 2m10s] Quay
+    Near  Quay  08:22:41       2m29s     2m29s      2m29s  [Lock 2m9s] Quay
+    """
+  expect_output(side_street + lines, "{no_faults} --from 07:55 --until 08:35 --trips", report)
+}
+
+test "of two land routes that tie, a sign takes the street that's first in the file"
+    with scenarios {
+  lines = """
+    bridge Lock Near Quay 10s 10s
+    road Quay Near 1m oneway
+    road Near Yard 1m
+    road Near Side 30s
+    road Side Quay 2m
+    road Yard Quay 1m30s
+    road Near Hill 3m
+    road Hill Quay 1m
+    destination Quay
+    sign Near
+    07:55 announce Lock barge 08:00 08:25
+    outage Side 07:50 08:30
+    outage Yard 07:50 08:30
+    """
+  report = """
+    Announcements
+    time      bridge  news                             settled after
+    07:55:00  Lock    barge from 08:00:00 to 08:25:00  35m3s
+
+    Sign at Near, for Quay
+    from      to        advice  trip             route        with full knowledge
+    07:55:00  07:59:49  clear   takes 20s        [Lock] Quay  same
+    07:59:50  08:22:39  detour  takes 2m30s      Yard Quay    same
+    08:22:40  08:24:49  wait    arrive 08:25:10  [Lock] Quay  same
+    08:24:50  08:34:59  clear   takes 20s        [Lock] Quay  same
+
+    Totals
+    readings                    news settled  news spreading  worst error
+    best route, exact time               297           2,103            -
+    best route, time too early             0               0            -
+    best route, time too late              0               0            -
+    as fast, but more driving              0               0            -
+    slower route                           0               0            -
+    missed a route                         0               0            -
+    Messages: 852 sent, 0 duplicated, 840 lost
+    """
+  expect_output(lines, "{no_faults} --from 07:55 --until 08:35", report)
+}
+
+test "a sign that hasn't heard of an opening keeps to its bridge" with scenarios {
+  lines = """
+    sign Side
+    07:55 announce Lock barge 08:00 08:25
+    outage Side 07:50 08:30
+    """
+  report = """
+    Announcements
+    time      bridge  news                             settled after
+    07:55:00  Lock    barge from 08:00:00 to 08:25:00  35m3s
+
+    Sign at Near, for Quay
+    from      to        advice  trip             route        with full knowledge
+    07:55:00  07:59:49  clear   takes 20s        [Lock] Quay  same
+    07:59:50  08:22:39  detour  takes 2m30s      Side Quay    same
+    08:22:40  08:24:49  wait    arrive 08:25:10  [Lock] Quay  same
+    08:24:50  08:34:59  clear   takes 20s        [Lock] Quay  same
+
+    Sign at Side, for Quay
+    from      to        advice  trip       route             with full knowledge
+    07:55:00  07:59:19  clear   takes 50s  Near [Lock] Quay  same
+    07:59:20  08:23:09  clear   takes 50s  Near [Lock] Quay  up to 23m50s faster by Quay
+    08:23:10  08:24:19  clear   takes 50s  Near [Lock] Quay  same route, but arrives up to 1m10s later
+    08:24:20  08:34:59  clear   takes 50s  Near [Lock] Quay  same
+
+    Totals
+    readings                    news settled  news spreading  worst error
+    best route, exact time               594           2,706            -
+    best route, time too early             0              70        1m10s
+    best route, time too late              0               0            -
+    as fast, but more driving              0               0            -
+    slower route                           0           1,430       23m50s
+    missed a route                         0               0            -
+    Messages: 428 sent, 0 duplicated, 420 lost
+    """
+  expect_output(side_street + lines, "{no_faults} --from 07:55 --until 08:35", report)
+}
+
+test "a sign can still miss a way around that has a bridge of its own" with scenarios {
+  lines = """
+    bridge Lock Near Quay 10s 10s
+    road Near Side 30s
+    bridge Swing Side Quay 1m 1m
+    destination Quay
+    sign Near
+    07:55 announce Lock barge 08:00 08:25
+    outage Side 07:50 08:30
+    """
+  report = """
+    Announcements
+    time      bridge  news                             settled after
+    07:55:00  Lock    barge from 08:00:00 to 08:25:00  35m3s
+
+    Sign at Near, for Quay
+    from      to        advice  trip             route        with full knowledge
+    07:55:00  07:59:49  clear   takes 20s        [Lock] Quay  same
+    07:59:50  08:22:39  wait    arrive 08:25:10  [Lock] Quay  up to 22m50s faster by Side [Swing] Quay
+    08:22:40  08:24:49  wait    arrive 08:25:10  [Lock] Quay  same
+    08:24:50  08:34:59  clear   takes 20s        [Lock] Quay  same
+
+    Totals
+    readings                    news settled  news spreading  worst error
+    best route, exact time               297             733            -
+    best route, time too early             0               0            -
+    best route, time too late              0               0            -
+    as fast, but more driving              0               0            -
+    slower route                           0           1,370       22m50s
+    missed a route                         0               0            -
+    Messages: 428 sent, 0 duplicated, 420 lost
+    """
+  expect_output(lines, "{no_faults} --from 07:55 --until 08:35", report)
+}
+
+test "outages that overlap and touch keep a sign cut off until the last has ended" with scenarios {
+  lines = """
+    07:55 announce Lock barge 08:00 08:25
+    outage Near 08:04 08:06
+    outage Near 07:50 08:03
+    outage Near 07:56 07:57
+    outage Near 08:02 08:04
+    outage Lock 08:06 08:07
+    """
+  report = """
+    Announcements
+    time      bridge  news                             settled after
+    07:55:00  Lock    barge from 08:00:00 to 08:25:00  12m11s
+
+    Sign at Near, for Quay
+    from      to        advice  trip             route        with full knowledge
+    07:55:00  07:59:49  clear   takes 20s        [Lock] Quay  same
+    07:59:50  08:07:00  clear   takes 20s        [Lock] Quay  up to 22m50s faster by Side Quay
+    08:07:01  08:22:39  detour  takes 2m30s      Side Quay    same
+    08:22:40  08:24:49  wait    arrive 08:25:10  [Lock] Quay  same
+    08:24:50  08:34:59  clear   takes 20s        [Lock] Quay  same
+
+    Totals
+    readings                    news settled  news spreading  worst error
+    best route, exact time             1,669             300            -
+    best route, time too early             0               0            -
+    best route, time too late              0               0            -
+    as fast, but more driving              0               0            -
+    slower route                           0             431       22m50s
+    missed a route                         0               0            -
+    Messages: 161 sent, 6 duplicated, 147 lost
+    """
+  expect_output(side_street + lines, "--from 07:55 --until 08:35", report)
+}
+
+test "openings can be announced hours ahead and in any order" with scenarios {
+  lines = """
+    road Home Near 1m
+    bridge Lock Near Quay 10s 10s
+    road Near Side 30s
+    road Side Quay 2m
+    destination Quay
+    sign Home
+    01:00 announce Lock late 20:00 20:05
+    01:10 announce Lock early 08:00 08:05
+    01:20 announce Lock noon 12:00 12:05
+    02:00 cancel Lock noon
+    09:00 shorten Lock late 20:02
+    """
+  report = """
+    Announcements
+    time      bridge  news                             settled after
+    01:00:00  Lock    late from 20:00:00 to 20:05:00   17s
+    01:10:00  Lock    early from 08:00:00 to 08:05:00  17s
+    01:20:00  Lock    noon from 12:00:00 to 12:05:00   29s
+    02:00:00  Lock    noon canceled                    13s
+    09:00:00  Lock    late shortened to 20:02:00       9s
+
+    Sign at Home, for Quay
+    from      to        advice  trip             route             with full knowledge
+    00:00:00  07:58:49  clear   takes 1m20s      Near [Lock] Quay  same
+    07:58:50  08:01:39  detour  takes 3m30s      Near Side Quay    same
+    08:01:40  08:03:49  wait    arrive 08:05:10  Near [Lock] Quay  same
+    08:03:50  19:58:49  clear   takes 1m20s      Near [Lock] Quay  same
+    19:58:50  20:00:49  wait    arrive 20:02:10  Near [Lock] Quay  same
+    20:00:50  23:59:59  clear   takes 1m20s      Near [Lock] Quay  same
+
+    Totals
+    readings                    news settled  news spreading  worst error
+    best route, exact time            86,315              85            -
+    best route, time too early             0               0            -
+    best route, time too late              0               0            -
+    as fast, but more driving              0               0            -
+    slower route                           0               0            -
+    missed a route                         0               0            -
+    Messages: 125 sent, 8 duplicated, 12 lost
+    """
+  expect_output(lines, "", report)
+}
+
+test "a sign goes back by land before its neighbor has heard the news" with scenarios {
+  lines = """
+    road Home Market 1m
+    bridge Lock Market Quay 40s 20s
+    road Home Quay 5m
+    destination Quay
+    08:00:30 announce Lock tug 08:01 08:21
+    drivers Home Quay 08:00 08:01 1m
+    """
+  report = """
+    Announcements
+    time      bridge  news                           settled after
+    08:00:30  Lock    tug from 08:01:00 to 08:21:00  5s
+
+    Sign at Home, for Quay
+    from      to        advice  trip             route               with full knowledge
+    00:00:00  08:00:29  clear   takes 2m         Market [Lock] Quay  same
+    08:00:30  08:00:31  clear   takes 2m         Market [Lock] Quay  up to 15m50s faster by Quay
+    08:00:32  08:16:19  detour  takes 5m         Quay                same
+    08:16:20  08:19:19  wait    arrive 08:21:20  Market [Lock] Quay  same
+    08:19:20  23:59:59  clear   takes 2m         Market [Lock] Quay  same
+
+    Sign at Market, for Quay
+    from      to        advice  trip             route        with full knowledge
+    00:00:00  08:00:29  clear   takes 1m         [Lock] Quay  same
+    08:00:30  08:00:30  clear   takes 1m         [Lock] Quay  up to 14m50s faster by Home Quay
+    08:00:31  08:15:19  detour  takes 6m         Home Quay    same
+    08:15:20  08:20:19  wait    arrive 08:21:20  [Lock] Quay  same
+    08:20:20  23:59:59  clear   takes 1m         [Lock] Quay  same
+
+    Totals
+    readings                    news settled  news spreading  worst error
+    best route, exact time           172,790               7            -
+    best route, time too early             0               0            -
+    best route, time too late              0               0            -
+    as fast, but more driving              0               0            -
+    slower route                           0               3       15m50s
+    missed a route                         0               0            -
+    Messages: 16 sent, 0 duplicated, 0 lost
+
+    Drivers
+    from  to    drivers  helped  harmed  with signs  no signs  hindsight  worst harm
+    Home  Quay        2       2       0         12m    41m40s        10m           -
+    all   -           2       2       0         12m    41m40s        10m           -
+
+    Trips
+    from  to    leaves    with signs  no signs  hindsight  route
+    Home  Quay  08:00:00          7m    21m20s         5m  Market Home Quay
+    Home  Quay  08:01:00          5m    20m20s         5m  Quay
+    """
+  expect_output(lines, "{no_faults} --trips", report)
+}
