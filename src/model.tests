@@ -233,7 +233,17 @@ pub fn Model.is_detour(self, from: Int, to: Int, roads: [Int]) -> Bool {
 pub data Directions { verdict: Verdict, roads: List<Int>, driving: Int, arrival: Int }
 
 pub fn Model.directions(self, from: Int, to: Int, departure: Int) -> Directions? {
-  roads = try @best_route(from, to, departure)
+  @directions_by(try @best_route(from, to, departure), from, to, departure)
+}
+
+// The quickest route with no bridge. A tie goes to the street that's first in the file.
+pub fn Model.directions_by_land(self, from: Int, to: Int, departure: Int) -> Directions? {
+  routes = @routes(from, to).filter(roads => roads.all(road => @city.roads[road].bridge is none))
+  (_, quickest) = try routes.map(roads => (@driving(roads), roads)).min()
+  @directions_by(quickest, from, to, departure)
+}
+
+fn Model.directions_by(self, roads: [Int], from: Int, to: Int, departure: Int) -> Directions {
   arrival = @drive(roads, departure)
   driving = @driving(roads)
   verdict: Verdict = if @is_detour(from, to, roads) {

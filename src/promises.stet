@@ -2,7 +2,7 @@
 // and Simulation.is_settled, in any state that a simulation can be in.
 import ./advice { advise }
 import ./arrivals { Hop }
-import ./routes { is_simple_route }
+import ./routes { has_no_bridge, is_simple_route }
 import ./settled {
   World, acknowledged_means_settled, end_of, later_table_agrees, length, news_spares_the_undelayed,
   nothing_beats_the_sign, the_sign_keeps_its_word, the_sign_wins_ties, the_word_is_right, wins_tie,
@@ -158,6 +158,35 @@ pub proof fn later_signs_keep_the_arrival(
   if first.read_sign(start, guide) is some(said)
       and world.gets_there_at(start, driven + ahead, said.arrival) {
     later_table_agrees(world, world_of(later, guide), start, driven, ahead)
+  }
+}
+
+// Whatever the network does, a sign's arrival is no later than any route with no bridge would give.
+pub proof fn no_sign_is_later_than_by_land(
+  simulation: Simulation,
+  start: Size,
+  guide: Size,
+  other: [Hop],
+) {
+  require has_sign(simulation, start, guide)
+
+  spec world = world_of(simulation, guide)
+
+  require world.leads_there(start, other), has_no_bridge(world.city, other)
+
+  claim simulation.read_sign(start, guide) is some(advice)
+    and advice.arrival <= world.now + length(world.city, other)
+}
+
+// Whatever the network does, a route with no bridge is shown with just the time that its roads
+// take.
+pub proof fn no_sign_shows_a_wait_on_land(simulation: Simulation, start: Size, guide: Size) {
+  require has_sign(simulation, start, guide)
+  claim if simulation.read_sign(start, guide) is some(advice)
+      and has_no_bridge(simulation.city, advice.route) {
+    advice.verdict is not :wait
+      and advice.driving == length(simulation.city, advice.route)
+      and advice.arrival == simulation.now() + advice.driving
   }
 }
 

@@ -16,3 +16,9 @@ pub spec fn is_simple_route(city: City, start: Int, route: [Hop], end: Int) -> B
 pub spec fn has_simple_routes(city: City, start: Int, arrivals: Table, end: Int) -> Bool {
   every row in arrivals.rows { is_simple_route(city, start, row.route.value, end) }
 }
+
+pub spec fn has_no_bridge(city: City, route: [Hop]) -> Bool {
+  every hop in route {
+    city.roads.get(hop.road) is some(road) and road.bridge is none
+  }
+}

@@ -1,9 +1,10 @@
 import random
-import ./advice { Verdict, advise }
+import ./advice { Advice, Verdict, advise }
 import ./arrivals { Row, Table }
 import ./bridge { Order }
 import ./city { City }
 import ./model { Directions, Model, quiet_time, random_city, random_faults, random_scenario }
+import ./network { Outage }
 import ./routing { revise_table }
 import ./scenario { parse }
 import ./spans { SpanSet }
@@ -17,7 +18,10 @@ fn Simulation.row(self, junction: Int, guide: Int, departure: Int) -> Row? {
 }
 
 fn Simulation.sign(self, junction: Int, guide: Int, departure: Int) -> Directions? {
-  advice = try advise(@junctions[junction].guides[guide].arrivals, departure)
+  directions_of(try advise(@junctions[junction].guides[guide].arrivals, departure))
+}
+
+fn directions_of(advice: Advice) -> Directions {
   roads = advice.route.map(hop => hop.road)
   Directions { verdict: advice.verdict, roads, driving: advice.driving, arrival: advice.arrival }
 }
@@ -134,6 +138,65 @@ test "while news spreads, a sign says detour just when a shorter route exists" (
           expect (sign.verdict is :detour) == model.is_detour(junction, destination, sign.roads)
         } else {
           expect model.earliest(junction, destination, now) is none
+        }
+      }
+    }
+  }
+}
+
+// The bridges are the quick ways across, each has a long opening, and many junctions are cut off.
+fn random_bad_day(edit rng: random.Rng) -> Scenario {
+  var scenario = random_scenario(edit rng)
+  for edit road in scenario.city.roads {
+    if road.bridge is none and rng.chance(0.5) { road.beyond += 20 }
+  }
+
+  for bridge in 0..scenario.city.bridges.size {
+    time = rng.below(150)
+    scenario.events.push(Event {
+      time,
+      bridge,
+      opening: "long",
+      order: :announce(time, time + 150),
+    })
+  }
+
+  scenario.events.sort_by(event => event.time)
+  for junction in 0..scenario.city.junctions.size {
+    start = rng.below(200)
+    if rng.chance(0.4) {
+      scenario.outages.push(Outage { node: :junction(junction), start, end: start + 120 })
+    }
+  }
+
+  scenario
+}
+
+test "a sign goes by land just when its table is later, and shows no wait there" (seed: u32) {
+  var rng = random.new(seed)
+  scenario = random_bad_day(edit rng)
+  city = scenario.city
+  model = Model.new(scenario, 0)
+  var simulation = Simulation.new(scenario, random_faults(edit rng))
+  simulation.warm_up()
+  by_land = List.filled_by(city.junctions.size, junction => {
+    city.destinations.map(destination => model.directions_by_land(junction, destination, 0))
+  })
+
+  for now in 0..quiet_time {
+    simulation.run_through(now)
+    for junction in 0..city.junctions.size {
+      for guide in 0..city.destinations.size {
+        var expected = simulation.sign(junction, guide, now)
+        if by_land[junction][guide] is some(land)
+            and now + land.driving < (expected?.arrival else Int.max_value()) {
+          expected = Directions { ..land, arrival: now + land.driving }
+        }
+
+        shown = simulation.read_sign(junction, guide).map(directions_of)
+        expect shown == expected
+        if shown is some(sign) and sign.roads.all(road => city.roads[road].bridge is none) {
+          expect sign.arrival == now + model.driving(sign.roads)
         }
       }
     }
