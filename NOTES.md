@@ -19,6 +19,9 @@ None.
    anything more until I've arrived, I arrive in the second that it said, whichever signs I pass.
 10. No driver waits for the part of an opening that was taken off.
 11. Shortening one opening changes no other, even one that overlaps it.
+12. Whatever the network does, no sign shows a later arrival than the quickest route with no bridge
+    would give me.
+13. A sign never shows a wait on a route that has no bridge.
 
 ## Other rules
 - "Full knowledge" is everything that the bridges have announced so far, whether or not the network
@@ -46,7 +49,9 @@ None.
 - "Detour" means more driving than the usual route, with or without a wait. A different route that's
   just as short is "clear", or "wait" if it has one.
 - While news is spreading, neighboring signs can disagree, and a sign can show a longer wait than it
-  will once its neighbors have caught up.
+  will once its neighbors have caught up, though only on a route that has a bridge.
+- A sign falls back on its quickest route with no bridge only if that's strictly sooner than what its
+  table says. The table doesn't change, so its neighbors aren't told and no message is sent.
 - Junctions begin the day with correct tables for a city with no openings. The messages that it took
   to build those aren't counted.
 - A message takes at least a second, and is sent again every 5 s until it's acknowledged, however

@@ -1,5 +1,7 @@
-// What a sign says, which comes from its junction's table alone.
+// What a sign says, which comes from its junction's table, or from its quickest route with no
+// bridge.
 import ./arrivals { Hop, Table }
+import ./land { LandRoutes }
 import ./times { end_of_time }
 
 // A detour is any route with more driving than the usual one. It may have a wait in it too.
@@ -7,7 +9,26 @@ pub type Verdict = clear | wait | detour
 
 pub data Advice { verdict: Verdict, route: List<Hop>, driving: Int, arrival: Int }
 
-// Returns none if the junction knows of no route.
+// While news is spreading, a neighbor's old table can hide the way by land, or put a wait on it. So
+// a sign shows that way whenever its table has a later arrival, or none. The table is left as it
+// is, so this changes no message.
+pub fn advise_with_land(arrivals: Table, land: LandRoutes, junction: Size, now: Size) -> Advice? {
+  require junction < land.times.size
+
+  from_table = advise(arrivals, now)
+  driving = land.times[junction] else return from_table
+  if from_table is some(advice) and advice.arrival <= now + driving { return from_table }
+
+  is_longer = arrivals.rows.last() is some(usual) and driving > usual.driving
+  Advice {
+    verdict: if is_longer { :detour } else { :clear },
+    route: land.route_from(junction),
+    driving,
+    arrival: now + driving,
+  }
+}
+
+// What the table alone says. Returns none if it has no route.
 pub fn advise(arrivals: Table, now: Int) -> Advice? {
   claim (result is none) == (arrivals.arrival(now) > end_of_time)
   claim if result is some(advice) {

@@ -2,9 +2,9 @@
 // and Simulation.is_settled, in any state that a simulation can be in.
 import ./advice { advise }
 import ./arrivals { Hop }
-import ./routes { has_no_bridge, is_simple_route }
+import ./routes { has_no_bridge, is_simple_route, length }
 import ./settled {
-  World, acknowledged_means_settled, end_of, later_table_agrees, length, news_spares_the_undelayed,
+  World, acknowledged_means_settled, end_of, later_table_agrees, news_spares_the_undelayed,
   nothing_beats_the_sign, the_sign_keeps_its_word, the_sign_wins_ties, the_word_is_right, wins_tie,
   world_of,
 }

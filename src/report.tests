@@ -35,19 +35,18 @@ test "a report has the news, each sign's day and the totals" {
     00:01:40  00:04:39  detour  takes 3m         Park Quay    same
     00:04:40  00:04:59  wait    arrive 00:07:40  [Lock] Quay  same
     00:05:00  00:05:00  wait    arrive 00:07:40  [Lock] Quay  up to 10s faster by Park Quay
-    00:05:01  00:05:02  wait    arrive 00:08:10  [Lock] Quay  up to 9s faster by Park Quay
-    00:05:03  00:05:09  detour  takes 3m         Park Quay    same
+    00:05:01  00:05:09  detour  takes 3m         Park Quay    same
     00:05:10  00:06:59  wait    arrive 00:08:10  [Lock] Quay  same
     00:07:00  00:07:00  wait    arrive 00:08:10  [Lock] Quay  same route, but arrives up to 10s sooner
     00:07:01  00:09:59  clear   takes 1m         [Lock] Quay  same
 
     Totals
     readings                    news settled  news spreading  worst error
-    best route, exact time               587               9            -
+    best route, exact time               587              11            -
     best route, time too early             0               0            -
     best route, time too late              0               1          10s
     as fast, but more driving              0               0            -
-    slower route                           0               3          10s
+    slower route                           0               1          10s
     missed a route                         0               0            -
     Messages: 40 sent, 0 duplicated, 0 lost
 

@@ -22,3 +22,12 @@ pub spec fn has_no_bridge(city: City, route: [Hop]) -> Bool {
     city.roads.get(hop.road) is some(road) and road.bridge is none
   }
 }
+
+// How long the route takes with no waits.
+pub spec fn length(city: City, route: [Hop]) -> Int {
+  claim result >= 0
+
+  hop = route.first() else return 0
+  road = city.roads.get(hop.road) else return 0
+  road.approach + road.beyond + length(city, route[1..])
+}

@@ -8,6 +8,7 @@ import ./city { City, Road }
 import ./junction { Junction }
 import ./knowledge { known_opening, newest_table, notice_in }
 import ./messages { Message, Node, Outbox, Subject, last_about, last_word_is_answered }
+import ./routes { length }
 import ./routing { Exit, is_best, wins_ties }
 import ./simulation { Simulation }
 import ./times { clock_limit, end_of_time }
@@ -28,15 +29,6 @@ pub spec fn World.drive(self, route: [Hop], departure: Int) -> Int {
   hop = route.first() else return departure
   road = @city.roads.get(hop.road) else return departure
   @drive(route[1..], @far_end(road, departure))
-}
-
-// How long the route takes with no waits.
-pub spec fn length(city: City, route: [Hop]) -> Int {
-  claim result >= 0
-
-  hop = route.first() else return 0
-  road = city.roads.get(hop.road) else return 0
-  road.approach + road.beyond + length(city, route[1..])
 }
 
 // Where the routes part, `route` takes the road that's earlier in the file.

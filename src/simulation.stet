@@ -1,8 +1,9 @@
 // Runs every bridge and junction of a scenario, a second at a time, on the simulated network.
-import ./advice { Advice, advise }
+import ./advice { Advice, advise_with_land }
 import ./bridge { Bridge }
 import ./city { City }
 import ./junction { Junction }
+import ./land { LandRoutes }
 import ./messages { Message, Outbox }
 import ./network { Faults, Network }
 import ./scenario { Event, Scenario }
@@ -11,6 +12,7 @@ pub type Simulation {
   pub readonly junctions: List<Junction>,
   pub readonly bridges: List<Bridge>,
   pub readonly network: Network,
+  pub readonly land: List<LandRoutes>,  // in the order of City.destinations
   events: List<Event>,
   next_event: Size = 0,
   next_second: Size = 0,
@@ -25,6 +27,11 @@ pub type Simulation {
   claim every number, bridge in @bridges {
     bridge.outbox.owner == :bridge(number)
       and every road in @city.roads { road.bridge != number or bridge.listeners.has(road.from) }
+  }
+
+  claim @land.size == @city.destinations.size
+  claim every guide, routes in @land {
+    routes.city == @city and routes.destination == @city.destinations[guide]
   }
 
   // A node receives only what another node has sent to it.
@@ -61,6 +68,7 @@ pub fn Simulation.new(scenario: Scenario, faults: Faults) -> Simulation {
       number => Bridge.new(number, city.starts_of(road => road.bridge == number)),
     ),
     network: Network.new(faults, scenario.outages),
+    land: city.destinations.map(destination => LandRoutes.new(city, destination)),
     events: scenario.events,
     city: proof_only(city),
   }
@@ -97,7 +105,7 @@ pub fn Simulation.read_sign(self, junction: Size, guide: Size) -> Advice? {
   require junction < @junctions.size and guide < @junctions[junction].guides.size
   claim never panics
 
-  advise(@junctions[junction].guides[guide].arrivals, @now())
+  advise_with_land(@junctions[junction].guides[guide].arrivals, @land[guide], junction, @now())
 }
 
 fn Simulation.give_orders(edit self, now: Int) {
