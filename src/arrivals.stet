@@ -73,6 +73,12 @@ pub spec fn Table.agrees_with(self, other: Table, departure: Int) -> Bool {
     and @driving(departure) == other.driving(departure)
 }
 
+pub spec fn Table.has_route_of(self, row: Row) -> Bool {
+  any own in @rows {
+    own.route.value == row.route.value and own.driving == row.driving
+  }
+}
+
 pub spec fn Table.has_arrived(self, now: Int) -> Bool {
   every time in now..end_of_time + 1 {
     @arrival(time) == time and @route(time).size == 0 and @driving(time) == 0
@@ -104,6 +110,11 @@ pub fn Table.add(edit self, take row: Row) {
   proved require is_sound(row)
   proved require if @rows.last() is some(above) { comes_before(above, row) }
   claim @rows.last() is some(added) and added.last == row.last
+  claim every each in @rows {
+    (old self).has_route_of(each)
+      or (each.route.value == row.route.value and each.driving == row.driving)
+  }
+
   claim every time in row.first..row.last + 1 {
     @arrival(time) == max(time + row.driving, row.earliest)
       and @route(time) == row.route.value
@@ -125,8 +136,7 @@ pub fn Table.add(edit self, take row: Row) {
   }
 }
 
-// Adds what `other` says of the departures from `first` to `last`, or as many as it has a route
-// for.
+// Adds what `other` says of the departures from `first` to `last`.
 pub fn Table.add_from(edit self, other: Table, first: Int, last: Int) {
   proved require first >= 0
   proved require if @rows.last() is some(above) {
@@ -140,13 +150,32 @@ pub fn Table.add_from(edit self, other: Table, first: Int, last: Int) {
 
   claim every row in @rows { row.last <= max(last, first - 1) }
   claim if first > last { @rows == old @rows }
+  claim if first <= last and other.arrival(last) <= end_of_time { @rows.last()?.last == last }
+  claim every row in @rows { (old self).has_route_of(row) or other.has_route_of(row) }
 
-  rest = other.rows[other.rows.partition_point(row => row.last < first)..]
-  @rows.reserve(rest.size)
+  if first > last { return }
+  start = other.rows.partition_point(row => row.last < first)
+  @rows.reserve(other.rows.size - start)
   var next = first
-  for row in rest {
-    if next > last { return }
+  for at in start..other.rows.size {
+    invariant first <= next <= last
+    invariant every position, each in other.rows { (position < at) == (each.last < next) }
+    invariant if @rows.last() is some(above) {
+      above.last == next - 1 and @arrival(above.last) <= other.arrival(next)
+    } else {
+      next == first and (old @rows).size == 0
+    }
+
+    invariant every time in first..next { @agrees_with(other, time) }
+    invariant if (old @rows).size > 0 {
+      every time in 0..first { @agrees_with(old self, time) }
+    }
+
+    invariant every each in @rows { (old self).has_route_of(each) or other.has_route_of(each) }
+
+    row = other.rows[at]
     @add(Row { ..row, first: next, last: min(row.last, last), earliest: row.arrival(next) })
+    if row.last >= last { return }
     next = row.last + 1
   }
 }

@@ -7,7 +7,7 @@ import ./city { City }
 import ./knowledge { known_opening, newest_table }
 import ./messages { Message, Node, Outbox, last_about }
 import ./openings { Opening, Schedule, combined }
-import ./routes { has_simple_routes, is_simple_route }
+import ./routes { has_simple_routes, is_simple_route, length }
 import ./routing { Exit, is_best_except, is_made_from, revise_table }
 import ./spans { SpanSet }
 import ./times { end_of_time }
@@ -263,15 +263,27 @@ fn Guide.hear_table(
   }
 
   for at, exit in exits {
+    invariant @is_current(junction, exits)
+
     if exit.road.to != neighbor or serial <= @serials[at] { continue }
     @serials[at] = serial
     usable = arrivals.avoiding(junction, known: @onward[at])
-    for span in usable.differences(@onward[at]).spans {
-      affected = exit.departures_reaching(span)
-      @stale.add(affected.start, affected.end)
-    }
-
+    mark_stale(edit @stale, exit, usable.differences(@onward[at]))
     @onward[at] = usable
+  }
+}
+
+// Adds the departures that would get to the exit's far end in one of the `changed` seconds.
+fn mark_stale(edit stale: SpanSet, exit: Exit, changed: SpanSet) {
+  claim every time: Int {
+    if (old stale).covers(time) or changed.covers(exit.far_end(time)) { stale.covers(time) }
+  }
+
+  claim if (old stale).spans.size > 0 { stale.spans.size > 0 }
+
+  for span in changed.spans {
+    affected = exit.departures_reaching(span)
+    stale.add(affected.start, affected.end)
   }
 }
 
@@ -327,9 +339,9 @@ fn Guide.refresh(edit self, junction: Size, exits: [Exit], now: Int) -> Bool {
   claim if result {
     every row in @arrivals.rows {
       if @destination == junction {
-        row.route.value.size == 0
+        row.route.value.size == 0 and row.driving == 0
       } else {
-        is_made_from(row.route.value, exits, @onward)
+        (old @arrivals).has_route_of(row) or is_made_from(row, exits, @onward)
       }
     }
   }

@@ -17,10 +17,7 @@ pub type LandRoutes {
   claim @first_hops.size == @times.size
   claim every junction, hop in @first_hops {
     if hop is some(first) {
-      @city.roads.get(first.road) is some(road)
-        and road.from == junction
-        and road.to == first.to
-        and loses_no_time(road, @times)
+      is_first_hop(@city, @times, junction, first)
     } else {
       junction == @destination or @times[junction] is none
     }
@@ -36,6 +33,13 @@ pub spec fn are_quickest(times: [Size?], city: City, destination: Size) -> Bool 
         times[road.from] is some(time) and time <= road.seconds() + onward
       }
     }
+}
+
+spec fn is_first_hop(city: City, times: [Size?], junction: Int, hop: Hop) -> Bool {
+  city.roads.get(hop.road) is some(road)
+    and road.from == junction
+    and road.to == hop.to
+    and loses_no_time(road, times)
 }
 
 // Whether the road begins one of the quickest routes with no bridge.
@@ -70,6 +74,15 @@ pub fn LandRoutes.new(city: City, destination: Size) -> LandRoutes {
   times = quickest_times(city, destination)
   var first_hops = List<Hop?>.filled(times.size, none)
   for number, road in city.roads {
+    invariant first_hops.size == times.size
+    invariant every junction, hop in first_hops {
+      if hop is some(first) { is_first_hop(city, times, junction, first) }
+    }
+
+    invariant every passed in city.roads[..number] {
+      if loses_no_time(passed, times) { first_hops[passed.from] is not none }
+    }
+
     // A tie goes to the street that's first in the file.
     if first_hops[road.from] is none and loses_no_time(road, times) {
       first_hops[road.from] = Hop { road: number, to: road.to }
@@ -85,6 +98,7 @@ pub fn LandRoutes.route_from(self, start: Size) -> List<Hop> {
 
   var route = List<Hop>(), junction: Int = start
   while @first_hops[junction] is some(hop) {
+    decreases @times[junction] else 0
     invariant 0 <= junction < @times.size
     invariant route + @hops_from(junction) == @hops_from(start)
 

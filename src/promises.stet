@@ -2,10 +2,11 @@
 // and Simulation.is_settled, in any state that a simulation can be in.
 import ./advice { advise }
 import ./arrivals { Hop }
-import ./routes { has_no_bridge, is_simple_route, length }
+import ./routes { has_no_bridge, has_no_circle, is_simple_route, length }
 import ./settled {
-  World, acknowledged_means_settled, end_of, later_table_agrees, news_spares_the_undelayed,
-  nothing_beats_the_sign, the_sign_keeps_its_word, the_sign_wins_ties, the_word_is_right, wins_tie,
+  World, acknowledged_means_settled, end_of, land_route_is_quickest, later_table_agrees,
+  news_spares_the_undelayed, nothing_beats_the_sign, settled_sign_shows_its_table,
+  simple_route_is_real, the_sign_keeps_its_word, the_sign_wins_ties, the_word_is_right, wins_tie,
   world_of,
 }
 import ./simulation { Simulation }
@@ -37,6 +38,7 @@ pub proof fn settled_signs_are_exact(
   }
 
   acknowledged_means_settled(simulation, guide)
+  settled_sign_shows_its_table(simulation, start, guide)
   the_sign_keeps_its_word(world, start, world.now)
   if world.leads_there(start, other) and world.drive(other, world.now) <= end_of_time {
     // The sign is at least as early as any route that leads there.
@@ -63,6 +65,7 @@ pub proof fn settled_signs_win_ties(
   }
 
   acknowledged_means_settled(simulation, guide)
+  settled_sign_shows_its_table(simulation, start, guide)
   the_sign_wins_ties(world, start, world.now, other)
 }
 
@@ -92,6 +95,7 @@ pub proof fn settled_words_are_right(
   }
 
   acknowledged_means_settled(simulation, guide)
+  settled_sign_shows_its_table(simulation, start, guide)
   the_sign_keeps_its_word(world, start, world.now)
   the_word_is_right(world, start, world.now, other)
 }
@@ -120,6 +124,7 @@ pub proof fn settled_news_spares_the_undelayed(
 
   acknowledged_means_settled(earlier, guide)
   acknowledged_means_settled(later, guide)
+  settled_sign_shows_its_table(later, start, guide)
   news_spares_the_undelayed(before, after, start, now)
 }
 
@@ -155,6 +160,8 @@ pub proof fn later_signs_keep_the_arrival(
 
   acknowledged_means_settled(first, guide)
   acknowledged_means_settled(later, guide)
+  settled_sign_shows_its_table(first, start, guide)
+  settled_sign_shows_its_table(later, here, guide)
   if first.read_sign(start, guide) is some(said)
       and world.gets_there_at(start, driven + ahead, said.arrival) {
     later_table_agrees(world, world_of(later, guide), start, driven, ahead)
@@ -176,6 +183,8 @@ pub proof fn no_sign_is_later_than_by_land(
 
   claim simulation.read_sign(start, guide) is some(advice)
     and advice.arrival <= world.now + length(world.city, other)
+
+  land_route_is_quickest(world, simulation.land[guide], start, other)
 }
 
 // Whatever the network does, a route with no bridge is shown with just the time that its roads
@@ -187,6 +196,12 @@ pub proof fn no_sign_shows_a_wait_on_land(simulation: Simulation, start: Size, g
     advice.verdict is not :wait
       and advice.driving == length(simulation.city, advice.route)
       and advice.arrival == simulation.now() + advice.driving
+  }
+
+  routes_are_real_and_have_no_circle(simulation, start, guide)
+  if simulation.read_sign(start, guide) is some(advice)
+      and has_no_bridge(simulation.city, advice.route) {
+    no_sign_is_later_than_by_land(simulation, start, guide, advice.route)
   }
 }
 
@@ -202,18 +217,4 @@ pub proof fn routes_are_real_and_have_no_circle(simulation: Simulation, start: S
   if simulation.read_sign(start, guide) is some(advice) {
     simple_route_is_real(world_of(simulation, guide), start, advice.route)
   }
-}
-
-pub spec fn has_no_circle(start: Int, route: [Hop]) -> Bool {
-  every j, hop in route {
-    hop.to != start and every i in 0..j { route[i].to != hop.to }
-  }
-}
-
-proof fn simple_route_is_real(world: World, start: Int, route: [Hop]) {
-  require world.city.destinations.get(world.guide) is some(end)
-    and is_simple_route(world.city, start, route, end)
-  claim world.leads_there(start, route) and has_no_circle(start, route)
-
-  if route.first() is some(hop) { simple_route_is_real(world, hop.to, route[1..]) }
 }

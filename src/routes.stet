@@ -13,8 +13,12 @@ pub spec fn is_simple_route(city: City, start: Int, route: [Hop], end: Int) -> B
     and is_simple_route(city, hop.to, route[1..], end)
 }
 
+// Each row has such a route, and its driving is that route's.
 pub spec fn has_simple_routes(city: City, start: Int, arrivals: Table, end: Int) -> Bool {
-  every row in arrivals.rows { is_simple_route(city, start, row.route.value, end) }
+  every row in arrivals.rows {
+    is_simple_route(city, start, row.route.value, end)
+      and row.driving == length(city, row.route.value)
+  }
 }
 
 pub spec fn has_no_bridge(city: City, route: [Hop]) -> Bool {
@@ -30,4 +34,10 @@ pub spec fn length(city: City, route: [Hop]) -> Int {
   hop = route.first() else return 0
   road = city.roads.get(hop.road) else return 0
   road.approach + road.beyond + length(city, route[1..])
+}
+
+pub spec fn has_no_circle(start: Int, route: [Hop]) -> Bool {
+  every j, hop in route {
+    hop.to != start and every i in 0..j { route[i].to != hop.to }
+  }
 }

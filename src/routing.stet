@@ -88,17 +88,19 @@ pub spec fn is_best_except(
   }
 }
 
-// The route is an exit, followed by one of the routes in the table at its far end.
-pub spec fn is_made_from(route: [Hop], exits: [Exit], onward: [Table]) -> Bool {
+// The row's route is an exit, followed by one of the routes in the table at its far end.
+pub spec fn is_made_from(row: Row, exits: [Exit], onward: [Table]) -> Bool {
   onward.size == exits.size and any at in 0..exits.size {
-    any row in onward[at].rows { route == [exits[at].hop()] + row.route.value }
+    any rest in onward[at].rows {
+      row.route.value == [exits[at].hop()] + rest.route.value
+        and row.driving == exits[at].road.seconds() + rest.driving
+    }
   }
 }
 
 // Works out the `stale` departures again, and returns the table for departures from `now` on, or
 // none if `kept` is still right. `onward` has the table at the far end of each exit. A table has
-// rows for every opening still to come, and news concerns only a few, so the others are just
-// copied.
+// rows for all the openings still to come, so those that the news doesn't concern are just copied.
 pub fn revise_table(
   kept: Table,
   stale: SpanSet,
@@ -109,10 +111,26 @@ pub fn revise_table(
   require onward.size == exits.size, now >= 0
   proved require is_best_except(kept, stale, exits, onward, now)
   claim is_best_table(result else kept, exits, onward, now)
+  claim if result is some(fresh) {
+    every row in fresh.rows { kept.has_route_of(row) or is_made_from(row, exits, onward) }
+  }
 
   // `revised` has the departures before `done`, and `kept` is right from there until `checked`.
   var revised = Table.new(), done = now, checked = now
   while stale.first_from(checked) is some(departure) {
+    invariant now <= done <= checked
+    invariant if revised.rows.last() is some(above) {
+      above.last == done - 1 and done > now
+    } else {
+      done == now
+    }
+
+    invariant every time in now..done { is_best_at(revised, exits, onward, time) }
+    invariant every time in done..checked { is_best_at(kept, exits, onward, time) }
+    invariant every each in revised.rows {
+      kept.has_route_of(each) or is_made_from(each, exits, onward)
+    }
+
     row = next_row(kept, exits, onward, departure) else {
       // There's no route from here on, so the table has to end.
       if kept.row_for(departure) is none { break }
@@ -137,7 +155,7 @@ pub fn revise_table(
 fn next_row(kept: Table, exits: [Exit], onward: [Table], departure: Int) -> Row? {
   proved require onward.size == exits.size and departure >= 0
   claim if result is some(row) { row.first == departure and is_sound(row) }
-  claim if result is some(row) { is_made_from(row.route.value, exits, onward) }
+  claim if result is some(row) { is_made_from(row, exits, onward) }
   claim if result is some(row) {
     every time in departure..row.last + 1 {
       is_best(

@@ -1,5 +1,5 @@
 // The proof that settled signs are exact, in a city of any shape.
-part proofs/delivery, proofs/later_signs, proofs/settled, proofs/ties, proofs/usual
+part proofs/delivery, proofs/land, proofs/later_signs, proofs/settled, proofs/ties, proofs/usual
 
 import ./advice { Verdict, advise }
 import ./arrivals { Hop, Table, leaving_later_is_never_earlier, passes }
@@ -7,8 +7,9 @@ import ./bridge { Bridge }
 import ./city { City, Road }
 import ./junction { Junction }
 import ./knowledge { known_opening, newest_table, notice_in }
+import ./land { LandRoutes }
 import ./messages { Message, Node, Outbox, Subject, last_about, last_word_is_answered }
-import ./routes { length }
+import ./routes { has_no_bridge, has_no_circle, is_simple_route, length }
 import ./routing { Exit, is_best, wins_ties }
 import ./simulation { Simulation }
 import ./times { clock_limit, end_of_time }

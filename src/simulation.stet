@@ -104,6 +104,7 @@ pub fn Simulation.is_settled(self) -> Bool {
 pub fn Simulation.read_sign(self, junction: Size, guide: Size) -> Advice? {
   require junction < @junctions.size and guide < @junctions[junction].guides.size
   claim never panics
+  claim terminates
 
   advise_with_land(@junctions[junction].guides[guide].arrivals, @land[guide], junction, @now())
 }

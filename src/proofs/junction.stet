@@ -16,6 +16,7 @@ proof fn new_routes_are_simple(
   claim every at, exit in exits {
     every row in guide.onward[at].rows {
       is_simple_route(city, junction, [exit.hop()] + row.route.value, guide.destination)
+        and length(city, [exit.hop()] + row.route.value) == exit.road.seconds() + row.driving
     }
   }
 }

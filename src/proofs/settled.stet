@@ -154,3 +154,11 @@ proof fn usable_row_is_kept(part: Table, whole: Table, junction: Int, departure:
   claim part.route(departure) == whole.route(departure)
   claim part.driving(departure) == whole.driving(departure)
 }
+
+pub proof fn simple_route_is_real(world: World, start: Int, route: [Hop]) {
+  require world.city.destinations.get(world.guide) is some(end)
+    and is_simple_route(world.city, start, route, end)
+  claim world.leads_there(start, route) and has_no_circle(start, route)
+
+  if route.first() is some(hop) { simple_route_is_real(world, hop.to, route[1..]) }
+}
