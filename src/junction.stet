@@ -22,8 +22,6 @@ pub data Guide {
   refreshed_at: Size = 0,
 }
 
-fn all_departures() -> SpanSet { SpanSet.of(0, end_of_time + 1) }
-
 pub fn Guide.is_stale(self) -> Bool { not @stale.spans.is_empty() }
 
 // Where it isn't stale, the table is the best that can be made of what the junction has heard.
@@ -166,7 +164,7 @@ pub fn Junction.new(number: Size, city: City) -> Junction {
     arrivals: Table.new(),
     onward: List.filled(exits.size, Table.new()),
     serials: List.filled(exits.size, 0),
-    stale: all_departures(),
+    stale: SpanSet.of(0, end_of_time + 1),
   })
 
   feeders = city.starts_of(road => road.to == number)
@@ -201,10 +199,8 @@ pub fn Junction.receive(edit self, message: Message) {
   @outbox.acknowledge(message)
   match (message.from, message.body) {
     (:bridge(bridge), :notice(name, opening)) => {
-      is_news = hear_notice(edit @exits, bridge, name, opening)
-      if is_news {
-        for edit guide in @guides { guide.stale = all_departures() }
-      }
+      affected = hear_notice(edit @exits, bridge, name, opening)
+      for edit guide in @guides { guide.stale.add_all(affected) }
     }
     (:junction(neighbor), :arrivals(guide, arrivals)) =>
       @guides[guide].hear_table(@number, @exits, neighbor, message.serial, arrivals)
@@ -213,10 +209,15 @@ pub fn Junction.receive(edit self, message: Message) {
   }
 }
 
-// Returns whether the notice changed anything.
-fn hear_notice(edit exits: [Exit], bridge: Size, name: Text, opening: Opening) -> Bool {
+// Returns the departures that the notice may have changed.
+fn hear_notice(edit exits: [Exit], bridge: Size, name: Text, opening: Opening) -> SpanSet {
   claim keeps_cancellations(old exits, exits) and keeps_openings(old exits, exits)
-  claim result or identical(exits, old exits)
+  claim every at, exit in old exits {
+    every time: Int {
+      result.covers(time) or exits[at].far_end(time) == exit.far_end(time)
+    }
+  }
+
   claim every at, exit in old exits {
     every other: Text {
       exits[at].schedule.openings.get(other)
@@ -228,12 +229,14 @@ fn hear_notice(edit exits: [Exit], bridge: Size, name: Text, opening: Opening) -
     }
   }
 
-  var is_news = false
+  var affected = SpanSet.new()
   for edit exit in exits {
-    if exit.road.bridge == bridge and exit.schedule.learn(name, opening) { is_news = true }
+    invariant keeps_cancellations(old exits, exits) and keeps_openings(old exits, exits)
+
+    if exit.road.bridge == bridge { affected.add_all(exit.learn(name, opening)) }
   }
 
-  is_news
+  affected
 }
 
 // A table that was overtaken is ignored, since it may allow for an opening that's been canceled.

@@ -73,6 +73,11 @@ pub fn Schedule.learn(edit self, name: Text, news: Opening) -> Bool {
   claim @includes(name, news) and @remembers(old self)
   claim result == not (old self).includes(name, news)
   claim result or identical(self, old self)
+  claim every time: Int {
+    if (old self).is_clear_of(name, news, time) {
+      @crossing_time(time) == (old self).crossing_time(time)
+    }
+  }
 
   known = @openings.get(name)
   updated = combined(known else news, news)
@@ -151,4 +156,28 @@ pub fn Schedule.first_held_until(self, time: Int) -> Int {
   spans = @closures.spans
   span = spans.get(spans.partition_point(span => span.end < time)) else return time
   min(span.start, time)
+}
+
+// The seconds of reaching the bridge for which this news could change the time of crossing.
+pub fn Schedule.affected_by(self, name: Text, news: Opening) -> SpanSet {
+  claim every time: Int { result.covers(time) or @is_clear_of(name, news, time) }
+
+  var affected = SpanSet.new()
+  if @openings.get(name) is some(:planned(start, end, _)) {
+    affected.add(@first_held_until(start), end)
+  }
+
+  if news is :planned(start, end, _) { affected.add(@first_held_until(start), end) }
+  affected
+}
+
+// A driver who reaches the bridge at `time` meets neither the known plan for the opening nor
+// `news`.
+pub spec fn Schedule.is_clear_of(self, name: Text, news: Opening, time: Int) -> Bool {
+  @misses(news, time) and @misses(@openings.get(name) else news, time)
+}
+
+spec fn Schedule.misses(self, opening: Opening, time: Int) -> Bool {
+  :planned(start, end, _) = opening else return true
+  @crossing_time(time) < start or time >= end
 }

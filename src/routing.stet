@@ -1,7 +1,7 @@
 // How a junction works out its table from its neighbors' tables.
 import ./arrivals { Hop, Row, Table, is_sound }
 import ./city { Road }
-import ./openings { Schedule }
+import ./openings { Opening, Schedule }
 import ./spans { Span, SpanSet }
 import ./times { end_of_time }
 
@@ -14,6 +14,23 @@ data Offer { exit: Size, last: Int, driving: Int, earliest: Int, onward: [Hop] }
 
 pub spec fn Exit.far_end(self, departure: Int) -> Int {
   @schedule.crossing_time(departure + @road.approach) + @road.beyond
+}
+
+// Takes in news from the road's bridge, and returns the departures that it may delay or free.
+pub fn Exit.learn(edit self, name: Text, news: Opening) -> SpanSet {
+  claim every time: Int {
+    result.covers(time) or @far_end(time) == (old self).far_end(time)
+  }
+
+  var departures = SpanSet.new()
+  at_bridge = @schedule.affected_by(name, news)
+  if @schedule.learn(name, news) {
+    for span in at_bridge.spans {
+      departures.add(span.start - @road.approach, span.end - @road.approach)
+    }
+  }
+
+  departures
 }
 
 // The departures that may get to the far end within `span`.

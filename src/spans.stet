@@ -63,3 +63,13 @@ pub fn SpanSet.add(edit self, start: Int, end: Int) {
   @spans.remove_range(first, after)
   @spans.insert(first, joined)
 }
+
+pub fn SpanSet.add_all(edit self, other: SpanSet) {
+  claim every time: Int {
+    @covers(time) == ((old self).covers(time) or other.covers(time))
+  }
+
+  claim if (old @spans).size > 0 { @spans.size > 0 }
+
+  for span in other.spans { @add(span.start, span.end) }
+}
