@@ -171,8 +171,6 @@ pub fn Table.add_from(edit self, other: Table, first: Int, last: Int) {
       every time in 0..first { @agrees_with(old self, time) }
     }
 
-    invariant every each in @rows { (old self).has_route_of(each) or other.has_route_of(each) }
-
     row = other.rows[at]
     @add(Row { ..row, first: next, last: min(row.last, last), earliest: row.arrival(next) })
     if row.last >= last { return }
@@ -236,7 +234,6 @@ pub fn Table.differences(self, other: Table) -> SpanSet {
 
   var found = SpanSet.new(), start = 0, own_at: Size = 0, other_at: Size = 0
   while @rows.get(own_at) is some(own) and other.rows.get(other_at) is some(rival) {
-    invariant start >= 0
     invariant every time in 0..start { found.covers(time) or @agrees_with(other, time) }
     invariant every at, row in @rows { (at < own_at) == (row.last < start) }
     invariant every at, row in other.rows { (at < other_at) == (row.last < start) }

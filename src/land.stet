@@ -74,7 +74,6 @@ pub fn LandRoutes.new(city: City, destination: Size) -> LandRoutes {
   times = quickest_times(city, destination)
   var first_hops = List<Hop?>.filled(times.size, none)
   for number, road in city.roads {
-    invariant first_hops.size == times.size
     invariant every junction, hop in first_hops {
       if hop is some(first) { is_first_hop(city, times, junction, first) }
     }
@@ -99,8 +98,6 @@ pub fn LandRoutes.route_from(self, start: Size) -> List<Hop> {
   var route = List<Hop>(), junction: Int = start
   while @first_hops[junction] is some(hop) {
     decreases @times[junction] else 0
-    invariant 0 <= junction < @times.size
-    invariant route + @hops_from(junction) == @hops_from(start)
 
     route.push(hop)
     junction = hop.to

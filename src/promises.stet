@@ -65,7 +65,6 @@ pub proof fn settled_signs_win_ties(
   }
 
   acknowledged_means_settled(simulation, guide)
-  settled_sign_shows_its_table(simulation, start, guide)
   the_sign_wins_ties(world, start, world.now, other)
 }
 
@@ -161,7 +160,6 @@ pub proof fn later_signs_keep_the_arrival(
   acknowledged_means_settled(first, guide)
   acknowledged_means_settled(later, guide)
   settled_sign_shows_its_table(first, start, guide)
-  settled_sign_shows_its_table(later, here, guide)
   if first.read_sign(start, guide) is some(said)
       and world.gets_there_at(start, driven + ahead, said.arrival) {
     later_table_agrees(world, world_of(later, guide), start, driven, ahead)
