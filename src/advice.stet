@@ -7,7 +7,7 @@ import ./times { end_of_time }
 // A detour is any route with more driving than the usual one. It may have a wait in it too.
 pub type Verdict = clear | wait | detour
 
-pub data Advice { verdict: Verdict, route: List<Hop>, driving: Int, arrival: Int }
+pub data Advice { verdict: Verdict, route: Frozen<List<Hop>>, driving: Int, arrival: Int }
 
 // While news is spreading, a neighbor's old table can hide the way by land, or put a wait on it. So
 // a sign shows that way whenever its table has a later arrival, or none. The table is left as it
@@ -22,7 +22,7 @@ pub fn advise_with_land(arrivals: Table, land: LandRoutes, junction: Size, now: 
   is_longer = arrivals.rows.last() is some(usual) and driving > usual.driving
   Advice {
     verdict: if is_longer { :detour } else { :clear },
-    route: land.route_from(junction),
+    route: Frozen.of(land.route_from(junction)),
     driving,
     arrival: now + driving,
   }
@@ -33,7 +33,7 @@ pub fn advise(arrivals: Table, now: Int) -> Advice? {
   claim (result is none) == (arrivals.arrival(now) > end_of_time)
   claim if result is some(advice) {
     advice.arrival == arrivals.arrival(now)
-      and advice.route == arrivals.route(now)
+      and advice.route.value == arrivals.route(now)
       and advice.driving == arrivals.driving(now)
   }
 
@@ -59,5 +59,5 @@ pub fn advise(arrivals: Table, now: Int) -> Advice? {
     :clear
   }
 
-  Advice { verdict, route: row.route.value, driving: row.driving, arrival }
+  Advice { verdict, route: row.route, driving: row.driving, arrival }
 }

@@ -30,10 +30,10 @@ pub fn Driver.has_arrived(self) -> Bool { @hops_done == @route.value.size }
 // Takes the whole route that a sign shows, if it shows one.
 pub fn Driver.follow(edit self, take sign: Advice?) {
   claim @junction == old @junction and @time == old @time
-  claim @ahead() == if old sign is some(shown) { shown.route } else { (old self).ahead() }
+  claim @ahead() == if old sign is some(shown) { shown.route.value } else { (old self).ahead() }
 
   advice = take sign else return
-  @route = Frozen.of(advice.route)
+  @route = advice.route
   @hops_done = 0
 }
 

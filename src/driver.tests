@@ -33,7 +33,13 @@ test "a driver turns back if a sign says to, and keeps going if it has no route"
   driver.follow(none)
   expect driver.arrival(day.city, bridges) == 460
 
-  driver.follow(Advice { verdict: :detour, route: back_home, driving: 240, arrival: 340 })
+  driver.follow(Advice {
+    verdict: :detour,
+    route: Frozen.of(back_home),
+    driving: 240,
+    arrival: 340,
+  })
+
   expect driver.arrival(day.city, bridges) == 340
   expect driver.drive_on(day.city, bridges).hop.to == 0
 }

@@ -150,10 +150,9 @@ pub fn Fleet.new(
   for number, flow in scenario.flows {
     usual = simulation.read_sign(flow.journey.from, flow.journey.guide)
       else panic("a scenario only has drivers who have a route")
-    route = Frozen.of(usual.route)
     fleet.logs.push(FlowLog { journey: flow.journey })
     for departure in flow.departures(start, end) {
-      driver = Driver.new(flow.journey.from, departure, route)
+      driver = Driver.new(flow.journey.from, departure, usual.route)
       no_signs = driver.arrival(fleet.city, fleet.bridges) - departure
       fleet.due.get_or_insert(departure, []).push(fleet.cars.size)
       fleet.cars.push(Car { flow: number, departure, no_signs, driver })

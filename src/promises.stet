@@ -154,7 +154,7 @@ pub proof fn later_signs_keep_the_arrival(
       and world.gets_there_at(start, driven + ahead, said.arrival) {
     later.read_sign(here, guide) is some(advice)
       and advice.arrival == said.arrival
-      and world.gets_there_at(start, driven + advice.route, said.arrival)
+      and world.gets_there_at(start, driven + advice.route.value, said.arrival)
   }
 
   acknowledged_means_settled(first, guide)

@@ -43,7 +43,7 @@ test "any route is passed if none beats it, and otherwise is shown the best" (se
     for roads in model.routes(from, 0) {
       (arrival, driving) = cost(model, roads, departure)
       route = roads.map(road => Hop { road, to: scenario.city.roads[road].to })
-      advice = Advice { verdict: :clear, route, driving, arrival }
+      advice = Advice { verdict: :clear, route: Frozen.of(route), driving, arrival }
       found = referee.judge(simulation.bridges, Journey { from, guide: 0 }, departure, advice)
       if (arrival, driving) == best {
         expect found == Finding { grade: :exact }
@@ -70,7 +70,7 @@ fn finding(from: Size, now: Int, advice: Advice?) -> Finding {
 }
 
 fn promise(route: [Hop], arrival: Int) -> Advice {
-  Advice { verdict: :clear, route, driving: 0, arrival }
+  Advice { verdict: :clear, route: Frozen.of(route), driving: 0, arrival }
 }
 
 test "advice is exact only with a best route and its true arrival" {
