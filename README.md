@@ -28,6 +28,18 @@ Signs are read every second, which takes about 10 s for 20 signs in a city of 40
 more than that, pass `--every 1m`. A day of 4,000 junctions and 1,000 openings then takes about 30 s.
 A line then holds only for the seconds that were read, and misses whatever came and went between two.
 
+Outages cost almost nothing beyond the messages that have to be sent again. Announcing openings hours
+ahead does cost something, since each table then has rows for the rest of the day. These were measured
+with three destinations and `--every 1m`:
+
+| Junctions | Openings | Announced | Time | Memory |
+|-|-|-|-|-|
+| 400 | 900 | 30 minutes ahead | 1.5 s | 13 MB |
+| 400 | 900 | in the night | 6 s | 56 MB |
+| 3,969 | 960 | 30 minutes ahead | 6 s | 54 MB |
+| 3,969 | 960 | in the night | 19 s | 380 MB |
+| 3,969 | 1,920 | in the night | 57 s | 634 MB |
+
 The exit code is 2 for a bad option or scenario, 3 if the report or the help couldn't be written, 141
 if its reader went away, and 1 if a sign was wrong after news had settled, which would be a bug.
 
@@ -81,7 +93,12 @@ difference to them, so pass it for a study with many signs.
   revision or the cancellation. For each destination it builds a table (src/routing.stet) that takes
   the best road for each second of departure, given the openings on it and the table at its far end.
   It leaves out routes that come back to itself, and sends its table on only if that has changed.
-- Both send each message again until it's acknowledged (src/messages.stet).
+- A **sign** (src/advice.stet) shows what its junction's table says, with one exception. Each junction
+  begins the day knowing its quickest route with no bridge to each destination (src/land.stet), where
+  a tie goes to the street that's first in the file. If the table has a later arrival than that route
+  gives, or no route, the sign shows that route and its driving time. Until news has settled, a sign
+  can still miss a way around that has a bridge of its own, or show too long a wait on it.
+- Bridges and junctions send each message again until it's acknowledged (src/messages.stet).
 
 ## What's proved, and what's only tested
 
@@ -90,6 +107,8 @@ Proved, for every city and whatever the network loses, repeats or delays.
 At all times:
 - No table says that leaving later gets you there earlier.
 - A sign's route leads to the destination by real roads, and passes no junction twice.
+- If there's a route with no bridge, a sign shows an arrival that's no later than that route's.
+- A sign never shows a wait on a route that has no bridge, but just the time that its roads take.
 - A junction at a bridge's end never forgets a cancellation that it has heard of. It keeps an
   extension or a shortening until it hears of a change that the bridge made after that.
 - A junction ignores a neighbor's table if it already has a newer one from that neighbor.
@@ -116,7 +135,8 @@ worked in:
 What the proofs leave out:
 - A sign goes by what the bridges have announced so far, so later news can still delay you.
 - While any news is spreading, or waiting for a link that's down, any sign's advice may be wrong. It
-  may even allow for an opening that has been canceled.
+  may even allow for an opening that has been canceled. It's the arrival on the sign that's no later
+  than with no bridge: one that hasn't heard of an opening can still send you to wait there.
 - The proofs start from the map and the bridges' plans, and end at a sign's advice or a driver's
   trip. Reading the scenario, working out from it when each bridge is really open, and printing the
   report are only tested.
@@ -145,6 +165,11 @@ Only tested, most of it on random cities and faults against a slow model that tr
   - Once news of the opening has settled, its shortening only moves each sign's arrival toward the
     new one. The opening never seems to vanish, as it can if it's canceled and announced again.
 - No driver waits for the part of an opening that was taken off, unless an extension puts it back.
+- While news is spreading, a sign leaves its table only for a route with no bridge that's strictly
+  sooner, and of two such routes that tie, it takes the street that's first in the file.
+- A junction replaces its table only if the new one says something different.
+- A large day takes about as long with tens of thousands of outages as with none, and a few times as
+  long if its openings are announced hours ahead, in whatever order.
 - A day with 2,000 openings of one bridge is quick, whether they're apart, touch or overlap, and
   even if they're all shortened.
 - Just the right drivers take part, start on the usual route and read each sign in the right second.
@@ -153,5 +178,5 @@ Only tested, most of it on random cities and faults against a slow model that tr
 - A study of 50,000 drivers in 400 junctions is quick.
 - The reading of scenarios, which announcements, extensions and cancellations are refused, and that
   each order reaches its bridge at its time.
-- The network's rates of faults, the direct search and its grades, the grouping of readings into
-  periods, and the printed report.
+- The network's outages and rates of faults, the direct search and its grades, the grouping of
+  readings into periods, the printed report, and the exit code when output is lost.
