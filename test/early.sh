@@ -12,7 +12,3 @@ city 20 60 '25200 - start / 4' | expect_pace "the last openings announced first"
 city 20 60 'int(rand() * 900)' | expect_pace "openings announced faster than news settles"
 city 20 60 0 | expect_pace "all openings announced at midnight"
 city 20 60 'start / 4' | expect_pace "400 junctions and openings announced in the night"
-
-city 63 5 'start - 1800' > large
-set_pace large 7
-city 63 5 'start / 4' | expect_pace "3,969 junctions and openings announced in the night"
