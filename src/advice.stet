@@ -9,19 +9,18 @@ pub type Verdict = clear | wait | detour
 
 pub data Advice { verdict: Verdict, route: Frozen<List<Hop>>, driving: Int, arrival: Int }
 
-// While news is spreading, a neighbor's old table can hide the way by land, or put a wait on it. So
-// a sign shows that way whenever its table has a later arrival, or none. The table is left as it
-// is, so this changes no message.
-pub fn advise_with_land(arrivals: Table, land: LandRoutes, junction: Size, now: Size) -> Advice? {
+// What a driver sees. While news is spreading, a neighbor's old table can hide the way by land, or
+// put a wait on it. So a sign shows that way whenever its table has a later arrival, or none. The
+// table is left as it is, so this changes no message.
+pub fn sign_advice(arrivals: Table, land: LandRoutes, junction: Size, now: Size) -> Advice? {
   require junction < land.times.size
 
-  from_table = advise(arrivals, now)
+  from_table = table_advice(arrivals, now)
   driving = land.times[junction] else return from_table
   if from_table is some(advice) and advice.arrival <= now + driving { return from_table }
 
-  is_longer = arrivals.rows.last() is some(usual) and driving > usual.driving
   Advice {
-    verdict: if is_longer { :detour } else { :clear },
+    verdict: verdict_for(arrivals, driving, has_wait: false),
     route: Frozen.of(land.route_from(junction)),
     driving,
     arrival: now + driving,
@@ -29,7 +28,7 @@ pub fn advise_with_land(arrivals: Table, land: LandRoutes, junction: Size, now: 
 }
 
 // What the table alone says. Returns none if it has no route.
-pub fn advise(arrivals: Table, now: Int) -> Advice? {
+pub fn table_advice(arrivals: Table, now: Int) -> Advice? {
   claim (result is none) == (arrivals.arrival(now) > end_of_time)
   claim if result is some(advice) {
     advice.arrival == arrivals.arrival(now)
@@ -48,16 +47,13 @@ pub fn advise(arrivals: Table, now: Int) -> Advice? {
 
   row = try arrivals.row_for(now)
   arrival = row.arrival(now)
-
-  // The last row is for departures after every known opening, so it has the usual route.
-  usual = arrivals.rows[arrivals.rows.size - 1]
-  verdict: Verdict = if row.driving > usual.driving {
-    :detour
-  } else if arrival > now + row.driving {
-    :wait
-  } else {
-    :clear
-  }
-
+  verdict = verdict_for(arrivals, row.driving, has_wait: arrival > now + row.driving)
   Advice { verdict, route: row.route, driving: row.driving, arrival }
+}
+
+// The word for a route with this much driving.
+fn verdict_for(arrivals: Table, driving: Int, has_wait: Bool) -> Verdict {
+  // The last row is for departures after every known opening, so it has the usual route.
+  if arrivals.rows.last() is some(usual) and driving > usual.driving { return :detour }
+  if has_wait { :wait } else { :clear }
 }

@@ -6,7 +6,7 @@ fn verdict_at(now: Int) -> Verdict? {
   arrivals.add(Row { first: 0, last: 99, driving: 60, earliest: 60, route: Frozen.of([]) })
   arrivals.add(Row { first: 100, last: 279, driving: 180, earliest: 280, route: Frozen.of([]) })
   arrivals.add(Row { first: 280, last: 999, driving: 60, earliest: 460, route: Frozen.of([]) })
-  advise(arrivals, now).map(advice => advice.verdict)
+  table_advice(arrivals, now).map(advice => advice.verdict)
 }
 
 test verdict_at {

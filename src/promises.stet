@@ -1,6 +1,6 @@
 // What a driver can rely on. These are about the calls that the report makes, Simulation.read_sign
 // and Simulation.is_settled, in any state that a simulation can be in.
-import ./advice { advise }
+import ./advice { table_advice }
 import ./arrivals { Hop }
 import ./routes { has_no_bridge, has_no_circle, is_simple_route, length }
 import ./settled {
@@ -114,7 +114,7 @@ pub proof fn settled_news_spares_the_undelayed(
   spec after = world_of(later, guide)
   spec now = later.now()
 
-  claim if advise(earlier.junctions[start].guides[guide].arrivals, now) is some(was)
+  claim if table_advice(earlier.junctions[start].guides[guide].arrivals, now) is some(was)
       and after.drive(was.route, now) <= before.drive(was.route, now) {
     later.read_sign(start, guide) is some(advice)
       and (advice.route == was.route

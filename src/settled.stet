@@ -1,7 +1,7 @@
 // The proof that settled signs are exact, in a city of any shape.
 part proofs/delivery, proofs/land, proofs/later_signs, proofs/settled, proofs/ties, proofs/usual
 
-import ./advice { Verdict, advise }
+import ./advice { Verdict, table_advice }
 import ./arrivals { Hop, Table, leaving_later_is_never_earlier, passes }
 import ./bridge { Bridge }
 import ./city { City, Road }
@@ -118,7 +118,7 @@ pub proof fn acknowledged_means_settled(simulation: Simulation, guide: Int) {
 pub proof fn nothing_beats_the_sign(world: World, start: Int, departure: Int, route: [Hop]) {
   require world.is_settled(), world.has_table(start), world.now <= departure <= end_of_time
   require world.leads_there(start, route), world.drive(route, departure) <= end_of_time
-  claim advise(world.table_at(start), departure) is some(advice)
+  claim table_advice(world.table_at(start), departure) is some(advice)
     and advice.arrival <= world.drive(route, departure)
 
   table_is_earliest(world, start, departure, route)
@@ -127,7 +127,7 @@ pub proof fn nothing_beats_the_sign(world: World, start: Int, departure: Int, ro
 // A settled sign's route leads to the destination, and gets there in the very second that it says.
 pub proof fn the_sign_keeps_its_word(world: World, start: Int, departure: Int) {
   require world.is_settled(), world.has_table(start), world.now <= departure <= end_of_time
-  claim if advise(world.table_at(start), departure) is some(advice) {
+  claim if table_advice(world.table_at(start), departure) is some(advice) {
     world.leads_there(start, advice.route)
       and world.drive(advice.route, departure) == advice.arrival
       and length(world.city, advice.route) == advice.driving
@@ -144,7 +144,7 @@ pub proof fn the_sign_keeps_its_word(world: World, start: Int, departure: Int) {
 pub proof fn the_sign_wins_ties(world: World, start: Int, departure: Int, route: [Hop]) {
   require world.is_settled(), world.has_table(start), world.now <= departure <= end_of_time
   require world.leads_there(start, route)
-  claim if advise(world.table_at(start), departure) is some(advice)
+  claim if table_advice(world.table_at(start), departure) is some(advice)
       and advice.arrival == world.drive(route, departure) {
     wins_tie(world.city, advice.route, route)
   }
@@ -167,7 +167,7 @@ pub spec fn World.usual_route(self, start: Int) -> [Hop] {
 pub proof fn the_word_is_right(world: World, start: Int, departure: Int, other: [Hop]) {
   require world.is_settled(), world.has_table(start), world.now <= departure <= end_of_time
   require world.leads_there(start, other), clock_limit + length(world.city, other) <= end_of_time
-  claim if advise(world.table_at(start), departure) is some(advice) {
+  claim if table_advice(world.table_at(start), departure) is some(advice) {
     world.leads_there(start, world.usual_route(start))
       and length(world.city, world.usual_route(start)) <= length(world.city, other)
       and advice.verdict == world.word_for(advice.route, world.usual_route(start), departure)
@@ -190,9 +190,9 @@ pub proof fn news_spares_the_undelayed(before: World, after: World, start: Int, 
   require before.is_settled(), before.has_table(start), before.now <= departure <= end_of_time
   require after.is_settled(), after.has_table(start), after.now <= departure
   require before.city == after.city, before.guide == after.guide
-  claim if advise(before.table_at(start), departure) is some(was)
+  claim if table_advice(before.table_at(start), departure) is some(was)
       and after.drive(was.route, departure) <= before.drive(was.route, departure) {
-    advise(after.table_at(start), departure) is some(advice)
+    table_advice(after.table_at(start), departure) is some(advice)
       and (advice.route == was.route
         or after.drive(advice.route, departure) < before.drive(advice.route, departure))
   }

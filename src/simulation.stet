@@ -1,5 +1,5 @@
 // Runs every bridge and junction of a scenario, a second at a time, on the simulated network.
-import ./advice { Advice, advise_with_land }
+import ./advice { Advice, sign_advice }
 import ./bridge { Bridge }
 import ./city { City }
 import ./junction { Junction }
@@ -106,7 +106,7 @@ pub fn Simulation.read_sign(self, junction: Size, guide: Size) -> Advice? {
   claim never panics
   claim terminates
 
-  advise_with_land(@junctions[junction].guides[guide].arrivals, @land[guide], junction, @now())
+  sign_advice(@junctions[junction].guides[guide].arrivals, @land[guide], junction, @now())
 }
 
 fn Simulation.give_orders(edit self, now: Int) {

@@ -1,5 +1,5 @@
 import random
-import ./advice { Advice, Verdict, advise }
+import ./advice { Advice, Verdict, table_advice }
 import ./arrivals { Row, Table }
 import ./bridge { Order }
 import ./city { City }
@@ -18,7 +18,7 @@ fn Simulation.row(self, junction: Int, guide: Int, departure: Int) -> Row? {
 }
 
 fn Simulation.sign(self, junction: Int, guide: Int, departure: Int) -> Directions? {
-  directions_of(try advise(@junctions[junction].guides[guide].arrivals, departure))
+  directions_of(try table_advice(@junctions[junction].guides[guide].arrivals, departure))
 }
 
 fn directions_of(advice: Advice) -> Directions {
@@ -290,8 +290,8 @@ fn expect_only_delayed_drivers_affected(
     old_table = before.guides[at].arrivals
     if guide.arrivals == old_table { continue }
     for departure in now..quiet_time {
-      advice = advise(old_table, departure)
-      if advise(guide.arrivals, departure) != advice {
+      advice = table_advice(old_table, departure)
+      if table_advice(guide.arrivals, departure) != advice {
         roads = (advice else panic("openings don't make new routes")).route.map(hop => hop.road)
         expect bounds.concerns(after.number, guide.destination, departure, roads)
       }
@@ -454,7 +454,7 @@ fn Simulation.arrivals(self) -> List<Int> {
   for junction in @junctions {
     for guide in junction.guides {
       for departure in 2985..3030 by 7 {
-        all.push(advise(guide.arrivals, departure)?.arrival else Int.max_value())
+        all.push(table_advice(guide.arrivals, departure)?.arrival else Int.max_value())
       }
     }
   }

@@ -18,7 +18,7 @@ pub proof fn settled_sign_shows_its_table(simulation: Simulation, start: Size, g
 
   spec world = world_of(simulation, guide)
 
-  claim simulation.read_sign(start, guide) == advise(world.table_at(start), world.now)
+  claim simulation.read_sign(start, guide) == table_advice(world.table_at(start), world.now)
 
   acknowledged_means_settled(simulation, guide)
   if simulation.land[guide].times[start] is not none {
