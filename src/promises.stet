@@ -5,9 +5,9 @@ import ./arrivals { Hop }
 import ./routes { has_no_bridge, has_no_circle, is_simple_route, length }
 import ./settled {
   World, acknowledged_means_settled, end_of, land_route_is_quickest, later_table_agrees,
-  news_spares_the_undelayed, nothing_beats_the_sign, settled_sign_shows_its_table,
-  simple_route_is_real, the_sign_keeps_its_word, the_sign_wins_ties, the_word_is_right, wins_tie,
-  world_of,
+  nothing_beats_table_advice, settled_sign_shows_its_table, simple_route_is_real,
+  table_advice_comes_true, table_advice_has_the_right_word, table_advice_spares_the_undelayed,
+  table_advice_wins_ties, wins_tie, world_of,
 }
 import ./simulation { Simulation }
 import ./times { clock_limit, end_of_time }
@@ -39,10 +39,10 @@ pub proof fn settled_signs_are_exact(
 
   acknowledged_means_settled(simulation, guide)
   settled_sign_shows_its_table(simulation, start, guide)
-  the_sign_keeps_its_word(world, start, world.now)
+  table_advice_comes_true(world, start, world.now)
   if world.leads_there(start, other) and world.drive(other, world.now) <= end_of_time {
-    // The sign is at least as early as any route that leads there.
-    nothing_beats_the_sign(world, start, world.now, other)
+    // The table is at least as early as any route that leads there.
+    nothing_beats_table_advice(world, start, world.now, other)
   }
 }
 
@@ -65,7 +65,7 @@ pub proof fn settled_signs_win_ties(
   }
 
   acknowledged_means_settled(simulation, guide)
-  the_sign_wins_ties(world, start, world.now, other)
+  table_advice_wins_ties(world, start, world.now, other)
 }
 
 // Once news has settled, "detour" means that there's a shorter route. "Clear" and "wait" mean that
@@ -95,12 +95,13 @@ pub proof fn settled_words_are_right(
 
   acknowledged_means_settled(simulation, guide)
   settled_sign_shows_its_table(simulation, start, guide)
-  the_sign_keeps_its_word(world, start, world.now)
-  the_word_is_right(world, start, world.now, other)
+  table_advice_comes_true(world, start, world.now)
+  table_advice_has_the_right_word(world, start, world.now, other)
 }
 
 // Once any amount of news has settled, the sign gives the route that it would have given without
-// that news, unless the news delays that route or has lifted a delay from the new one.
+// that news, unless the news delays that route or has lifted a delay from the new one. With no
+// such news, it would have shown what its `earlier` table says of the same departure.
 pub proof fn settled_news_spares_the_undelayed(
   earlier: Simulation,
   later: Simulation,
@@ -124,7 +125,7 @@ pub proof fn settled_news_spares_the_undelayed(
   acknowledged_means_settled(earlier, guide)
   acknowledged_means_settled(later, guide)
   settled_sign_shows_its_table(later, start, guide)
-  news_spares_the_undelayed(before, after, start, now)
+  table_advice_spares_the_undelayed(before, after, start, now)
 }
 
 // A driver read a settled sign at `start`, and has since `driven` to the sign `here`, with no more

@@ -1,5 +1,6 @@
-// The proof that settled signs are exact, in a city of any shape.
-part proofs/delivery, proofs/land, proofs/later_signs, proofs/settled, proofs/ties, proofs/usual
+// The proof that settled tables are exact, in a city of any shape. promises.stet carries that over
+// to the signs, by settled_sign_shows_its_table.
+part proofs/delivery, proofs/land, proofs/later_tables, proofs/settled, proofs/ties, proofs/usual
 
 import ./advice { Verdict, table_advice }
 import ./arrivals { Hop, Table, leaving_later_is_never_earlier, passes }
@@ -113,9 +114,9 @@ pub proof fn acknowledged_means_settled(simulation: Simulation, guide: Int) {
   }
 }
 
-// No route at all, even one with loops, beats a settled sign. If there is one, the sign has one
+// No route at all, even one with loops, beats a settled table. If there is one, the table has one
 // too.
-pub proof fn nothing_beats_the_sign(world: World, start: Int, departure: Int, route: [Hop]) {
+pub proof fn nothing_beats_table_advice(world: World, start: Int, departure: Int, route: [Hop]) {
   require world.is_settled(), world.has_table(start), world.now <= departure <= end_of_time
   require world.leads_there(start, route), world.drive(route, departure) <= end_of_time
   claim table_advice(world.table_at(start), departure) is some(advice)
@@ -124,8 +125,8 @@ pub proof fn nothing_beats_the_sign(world: World, start: Int, departure: Int, ro
   table_is_earliest(world, start, departure, route)
 }
 
-// A settled sign's route leads to the destination, and gets there in the very second that it says.
-pub proof fn the_sign_keeps_its_word(world: World, start: Int, departure: Int) {
+// A settled table's route leads to the destination, and gets there in the very second that it says.
+pub proof fn table_advice_comes_true(world: World, start: Int, departure: Int) {
   require world.is_settled(), world.has_table(start), world.now <= departure <= end_of_time
   claim if table_advice(world.table_at(start), departure) is some(advice) {
     world.leads_there(start, advice.route)
@@ -139,9 +140,9 @@ pub proof fn the_sign_keeps_its_word(world: World, start: Int, departure: Int) {
   }
 }
 
-// Of the routes that arrive in the same second, a settled sign has the one with the least driving,
+// Of the routes that arrive in the same second, a settled table has the one with the least driving,
 // and of those, the one whose streets come first in the file.
-pub proof fn the_sign_wins_ties(world: World, start: Int, departure: Int, route: [Hop]) {
+pub proof fn table_advice_wins_ties(world: World, start: Int, departure: Int, route: [Hop]) {
   require world.is_settled(), world.has_table(start), world.now <= departure <= end_of_time
   require world.leads_there(start, route)
   claim if table_advice(world.table_at(start), departure) is some(advice)
@@ -162,9 +163,14 @@ pub spec fn World.usual_route(self, start: Int) -> [Hop] {
   last.route.value
 }
 
-// The usual route is a real one, and none is shorter. A settled sign says "detour" just when its
+// The usual route is a real one, and none is shorter. A settled table says "detour" just when its
 // route is longer than that, and otherwise "wait" just when a bridge holds the driver up.
-pub proof fn the_word_is_right(world: World, start: Int, departure: Int, other: [Hop]) {
+pub proof fn table_advice_has_the_right_word(
+  world: World,
+  start: Int,
+  departure: Int,
+  other: [Hop],
+) {
   require world.is_settled(), world.has_table(start), world.now <= departure <= end_of_time
   require world.leads_there(start, other), clock_limit + length(world.city, other) <= end_of_time
   claim if table_advice(world.table_at(start), departure) is some(advice) {
@@ -173,7 +179,7 @@ pub proof fn the_word_is_right(world: World, start: Int, departure: Int, other: 
       and advice.verdict == world.word_for(advice.route, world.usual_route(start), departure)
   }
 
-  the_sign_keeps_its_word(world, start, departure)
+  table_advice_comes_true(world, start, departure)
   if world.table_at(start).arrival(departure) <= end_of_time {
     usual_route_is_shortest(world, start, other)
   }
@@ -186,7 +192,12 @@ pub spec fn World.word_for(self, route: [Hop], shortest: [Hop], departure: Int) 
 
 // Between any two settled moments in one city, a departure's directions differ only if the old
 // route has become slower, or the new one has become faster.
-pub proof fn news_spares_the_undelayed(before: World, after: World, start: Int, departure: Int) {
+pub proof fn table_advice_spares_the_undelayed(
+  before: World,
+  after: World,
+  start: Int,
+  departure: Int,
+) {
   require before.is_settled(), before.has_table(start), before.now <= departure <= end_of_time
   require after.is_settled(), after.has_table(start), after.now <= departure
   require before.city == after.city, before.guide == after.guide

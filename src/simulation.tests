@@ -1,3 +1,5 @@
+// Most of these tests read tables, which also speak of departures that are still to come. Only
+// those that call `by_sign` check what a driver sees.
 import random
 import ./advice { Advice, Verdict, table_advice }
 import ./arrivals { Row, Table }
@@ -17,8 +19,12 @@ fn Simulation.row(self, junction: Int, guide: Int, departure: Int) -> Row? {
   @junctions[junction].guides[guide].arrivals.row_for(departure)
 }
 
-fn Simulation.sign(self, junction: Int, guide: Int, departure: Int) -> Directions? {
+fn Simulation.by_table(self, junction: Int, guide: Int, departure: Int) -> Directions? {
   directions_of(try table_advice(@junctions[junction].guides[guide].arrivals, departure))
+}
+
+fn Simulation.by_sign(self, junction: Size, guide: Size) -> Directions? {
+  @read_sign(junction, guide).map(directions_of)
 }
 
 fn directions_of(advice: Advice) -> Directions {
@@ -27,7 +33,7 @@ fn directions_of(advice: Advice) -> Directions {
 }
 
 // When a driver arrives who takes just the first road from each junction's table.
-fn Simulation.follow_signs(self, model: Model, start: Int, guide: Int, departure: Int) -> Int? {
+fn Simulation.follow_tables(self, model: Model, start: Int, guide: Int, departure: Int) -> Int? {
   var at = start, time = departure
   while (try @row(at, guide, time)).route.first() is some(hop) {
     time = model.drive([hop.road], time)
@@ -44,8 +50,8 @@ fn expect_exact(simulation: Simulation, scenario: Scenario, now: Int) {
       for departure in now..now + 100 {
         best = model.earliest(junction, destination, departure)
         expect simulation.row(junction, guide, departure).map(row => row.arrival(departure)) == best
-        expect simulation.follow_signs(model, junction, guide, departure) == best
-        expect simulation.sign(junction, guide, departure)
+        expect simulation.follow_tables(model, junction, guide, departure) == best
+        expect simulation.by_table(junction, guide, departure)
           == model.directions(junction, destination, departure)
       }
     }
@@ -124,7 +130,9 @@ test "while news spreads, every route is a real one that passes no junction twic
   }
 }
 
-test "while news spreads, a sign says detour just when a shorter route exists" (seed: u32) {
+test "while news spreads, tables and signs say detour just when there's a shorter route" (
+  seed: u32,
+) {
   var rng = random.new(seed)
   scenario = random_scenario(edit rng)
   model = Model.new(scenario, 0)
@@ -134,10 +142,13 @@ test "while news spreads, a sign says detour just when a shorter route exists" (
     simulation.run_through(now)
     for junction in 0..scenario.city.junctions.size {
       for guide, destination in scenario.city.destinations {
-        if simulation.sign(junction, guide, now) is some(sign) {
-          expect (sign.verdict is :detour) == model.is_detour(junction, destination, sign.roads)
-        } else {
-          expect model.earliest(junction, destination, now) is none
+        answers = [simulation.by_table(junction, guide, now), simulation.by_sign(junction, guide)]
+        for answer in answers {
+          if answer is some(said) {
+            expect (said.verdict is :detour) == model.is_detour(junction, destination, said.roads)
+          } else {
+            expect model.earliest(junction, destination, now) is none
+          }
         }
       }
     }
@@ -187,13 +198,13 @@ test "a sign goes by land just when its table is later, and shows no wait there"
     simulation.run_through(now)
     for junction in 0..city.junctions.size {
       for guide in 0..city.destinations.size {
-        var expected = simulation.sign(junction, guide, now)
+        var expected = simulation.by_table(junction, guide, now)
         if by_land[junction][guide] is some(land)
             and now + land.driving < (expected?.arrival else Int.max_value()) {
           expected = Directions { ..land, arrival: now + land.driving }
         }
 
-        shown = simulation.read_sign(junction, guide).map(directions_of)
+        shown = simulation.by_sign(junction, guide)
         expect shown == expected
         if shown is some(sign) and sign.roads.all(road => city.roads[road].bridge is none) {
           expect sign.arrival == now + model.driving(sign.roads)
@@ -203,9 +214,8 @@ test "a sign goes by land just when its table is later, and shows no wait there"
   }
 }
 
-// The roads that each junction advises for each destination, for a departure at each of these
-// times.
-fn Simulation.directions(self, departures: [Int]) -> List<(Int, List<Int>?)> {
+// The roads that each table gives for a departure at each of these times.
+fn Simulation.table_roads(self, departures: [Int]) -> List<(Int, List<Int>?)> {
   var all = List<(Int, List<Int>?)>()
   for junction in @junctions {
     for guide in junction.guides {
@@ -224,7 +234,7 @@ const later = 2000
 
 fn order_at(time: Time, order: Order) -> Event { Event { time, bridge: 0, opening: "late", order } }
 
-test "news of an opening never changes the directions of a driver it wouldn't delay" (seed: u32) {
+test "news of an opening never changes a table's route for a driver it wouldn't delay" (seed: u32) {
   var rng = random.new(seed)
   var scenario = random_scenario(edit rng)
 
@@ -245,11 +255,11 @@ test "news of an opening never changes the directions of a driver it wouldn't de
   simulation.run_through(later - 1)
   expect simulation.is_settled()
   departures = List.filled_by(70, second => later + 80 + second)
-  old_directions = simulation.directions(departures)
+  old_roads = simulation.table_roads(departures)
   for now in later..later + 80 by 4 {
     simulation.run_through(now)
-    for at, (departure, new_roads) in simulation.directions(departures) {
-      if old_directions[at].1 is some(roads)
+    for at, (departure, new_roads) in simulation.table_roads(departures) {
+      if old_roads[at].1 is some(roads)
           and after.drive(roads, departure) == before.drive(roads, departure) {
         expect new_roads == roads
       }
@@ -299,7 +309,7 @@ fn expect_only_delayed_drivers_affected(
   }
 }
 
-test "changes of every kind, and overlapping news, spare drivers they don't delay" (seed: u32) {
+test "overlapping news of every kind changes tables only for drivers it delays" (seed: u32) {
   var rng = random.new(seed)
   scenario = random_scenario(edit rng)
   var simulation = Simulation.new(scenario, random_faults(edit rng))
@@ -328,7 +338,7 @@ test "a canceled opening leaves no trace, however late its announcement comes" (
   var simulation =
     Simulation.new(scenario, Faults { loss: 20, duplicates: 50, max_delay: 90, seed })
   simulation.warm_up()
-  usual = simulation.directions([2990, 3050, 3150])
+  usual = simulation.table_roads([2990, 3050, 3150])
 
   var informed = Set<Int>()
   for now in 0..later {
@@ -343,13 +353,13 @@ test "a canceled opening leaves no trace, however late its announcement comes" (
   }
 
   expect simulation.is_settled() and not informed.is_empty()
-  expect simulation.directions([2990, 3050, 3150]) == usual
+  expect simulation.table_roads([2990, 3050, 3150]) == usual
   expect_exact(simulation, scenario, 2990)
 }
 
-// The proofs show that a junction remembers a cancellation. But its sign also goes by its
+// The proofs show that a junction remembers a cancellation. But its table also goes by its
 // neighbors' tables, and those may still allow for the opening, or only now begin to.
-test "no late table brings an opening back to a sign that knows it's canceled" (seed: u32) {
+test "no late table brings an opening back to a junction that knows it's canceled" (seed: u32) {
   var rng = random.new(seed)
   events = [order_at(10, :announce(3000, 3030)), order_at(rng.between(10, 60), :cancel)]
   scenario = Scenario { city: random_city(edit rng), events }
@@ -363,7 +373,7 @@ test "no late table brings an opening back to a sign that knows it's canceled" (
     for junction in simulation.junctions {
       if junction.exits.any(exit => exit.schedule.openings.get("late") is some(:canceled)) {
         for guide, destination in scenario.city.destinations {
-          expect simulation.sign(junction.number, guide, departure)
+          expect simulation.by_table(junction.number, guide, departure)
             == usual.directions(junction.number, destination, departure)
         }
       }
@@ -372,7 +382,7 @@ test "no late table brings an opening back to a sign that knows it's canceled" (
 }
 
 // The junctions beyond the bridge's end hear of the opening and its cancellation only from tables.
-test "a late table never brings a canceled opening back to a distant sign" (seed: u32) {
+test "a late table never brings a canceled opening back to a distant junction" (seed: u32) {
   scenario = parse("""
     bridge Lock Near Quay 1s 1s
     road Middle Near 1s
@@ -389,8 +399,8 @@ test "a late table never brings a canceled opening back to a distant sign" (seed
   for now in 0..later {
     simulation.run_through(now)
     for junction, edit story in stories {
-      if simulation.sign(junction, 0, 3600) is some(sign) and story.last() != sign.verdict {
-        story.push(sign.verdict)
+      if simulation.by_table(junction, 0, 3600) is some(said) and story.last() != said.verdict {
+        story.push(said.verdict)
       }
     }
   }
@@ -401,7 +411,7 @@ test "a late table never brings a canceled opening back to a distant sign" (seed
 // Here tables come by several ways. The cancellation follows as soon as every junction has heard of
 // the opening, while old copies are still in flight. Before then, a neighbor that hasn't heard yet
 // can bring an arrival forward and later take that back, with no cancellation at all.
-test "in any city, no arrival slips back while a cancellation spreads" (seed: u32) {
+test "in any city, no table's arrival slips back while a cancellation spreads" (seed: u32) {
   var rng = random.new(seed)
   scenario = Scenario {
     city: random_city(edit rng),
@@ -411,23 +421,23 @@ test "in any city, no arrival slips back while a cancellation spreads" (seed: u3
   faults = Faults { loss: 20, duplicates: 50, max_delay: 40, seed }
   var simulation = Simulation.new(scenario, faults)
   simulation.warm_up()
-  usual = simulation.arrivals()
+  usual = simulation.table_arrivals()
   simulation.run_through(10)
   while not simulation.is_settled() { simulation.run_through(simulation.now() + 1) }
 
   simulation.events.push(order_at(simulation.now() + 1, :cancel))
   for _ in 0..later {
-    previous = simulation.arrivals()
+    previous = simulation.table_arrivals()
     simulation.run_through(simulation.now() + 1)
-    for at, arrival in simulation.arrivals() { expect arrival <= previous[at] }
+    for at, arrival in simulation.table_arrivals() { expect arrival <= previous[at] }
     if simulation.is_settled() { break }
   }
 
-  expect simulation.arrivals() == usual
+  expect simulation.table_arrivals() == usual
 }
 
 // Canceling the opening and announcing a shorter one would let a table fall below the new arrival.
-test "while a shortening spreads, each arrival only moves toward the new one" (seed: u32) {
+test "while a shortening spreads, each table's arrival only moves toward the new one" (seed: u32) {
   var rng = random.new(seed)
   scenario = Scenario { city: random_city(edit rng), events: [order_at(0, :announce(3000, 3030))] }
   var simulation =
@@ -439,9 +449,9 @@ test "while a shortening spreads, each arrival only moves toward the new one" (s
   shortening = order_at(simulation.now() + 1, :shorten(rng.between(3001, 3029)))
   simulation.events.push(shortening)
   for _ in 0..later {
-    previous = simulation.arrivals()
+    previous = simulation.table_arrivals()
     simulation.run_through(simulation.now() + 1)
-    for at, arrival in simulation.arrivals() { expect arrival <= previous[at] }
+    for at, arrival in simulation.table_arrivals() { expect arrival <= previous[at] }
     if simulation.is_settled() { break }
   }
 
@@ -449,7 +459,7 @@ test "while a shortening spreads, each arrival only moves toward the new one" (s
 }
 
 // What each table says of a few departures around 3000. With no route, the arrival is never.
-fn Simulation.arrivals(self) -> List<Int> {
+fn Simulation.table_arrivals(self) -> List<Int> {
   var all = List<Int>()
   for junction in @junctions {
     for guide in junction.guides {
@@ -480,7 +490,7 @@ test "once news has settled, the copies still in flight change nothing" (seed: u
   }
 }
 
-// A node that gave up after some number of tries would leave these signs wrong, or unsettled.
+// A node that gave up after some number of tries would leave these tables wrong, or unsettled.
 test "news settles after hours in which no message gets through" {
   node = each("Lock", "Near", "Far")
   scenario = parse("""

@@ -1,5 +1,6 @@
-// Why a later sign keeps an earlier one's word. It's no later, since the rest of the driver's route
-// is one that it could give. It's no earlier, or the way there and its route would beat the first.
+// Why a table further on gives the same arrival as the first. It's no later, since the rest of the
+// driver's route is one that it could give. It's no earlier, or the way there and its route would
+// beat the first.
 part of settled
 
 pub proof fn later_table_agrees(
