@@ -6,7 +6,7 @@ import ./arrivals { Row, Table }
 import ./bridge { Order }
 import ./city { City }
 import ./model { Directions, Model, quiet_time, random_city, random_faults, random_scenario }
-import ./network { Outage }
+import ./network { Delay, Outage }
 import ./routing { revise_table }
 import ./scenario { parse }
 import ./spans { SpanSet }
@@ -14,6 +14,13 @@ import ./times { Time, end_of_time, hour }
 
 // Even at 60% loss, no random day comes near this.
 const patience = 5000
+
+const perfect_network = Faults { loss: 0, duplicates: 0, max_delay: 1, seed: 1 }
+
+// With so many copies and such delays, old news often comes after the news that replaced it.
+fn bad_network(seed: Int, max_delay: Delay) -> Faults {
+  Faults { loss: 20, duplicates: 50, max_delay, seed }
+}
 
 fn Simulation.row(self, junction: Int, guide: Int, departure: Int) -> Row? {
   @junctions[junction].guides[guide].arrivals.row_for(departure)
@@ -335,8 +342,7 @@ test "a canceled opening leaves no trace, however late its announcement comes" (
   var rng = random.new(seed)
   events = [order_at(10, :announce(3000, 3100)), order_at(20, :extend(3200)), order_at(30, :cancel)]
   scenario = Scenario { city: random_city(edit rng), events }
-  var simulation =
-    Simulation.new(scenario, Faults { loss: 20, duplicates: 50, max_delay: 90, seed })
+  var simulation = Simulation.new(scenario, bad_network(seed, max_delay: 90))
   simulation.warm_up()
   usual = simulation.table_roads([2990, 3050, 3150])
 
@@ -364,8 +370,7 @@ test "no late table brings an opening back to a junction that knows it's cancele
   events = [order_at(10, :announce(3000, 3030)), order_at(rng.between(10, 60), :cancel)]
   scenario = Scenario { city: random_city(edit rng), events }
   usual = Model.new(scenario, 0)
-  var simulation =
-    Simulation.new(scenario, Faults { loss: 20, duplicates: 50, max_delay: 40, seed })
+  var simulation = Simulation.new(scenario, bad_network(seed, max_delay: 40))
   simulation.warm_up()
   departure = rng.between(2980, 3030)
   for now in 0..quiet_time {
@@ -391,8 +396,7 @@ test "a late table never brings a canceled opening back to a distant junction" (
     00:00:00 announce Lock barge 01:00 01:10
     00:01:00 cancel Lock barge
     """)
-  var simulation =
-    Simulation.new(scenario, Faults { loss: 20, duplicates: 50, max_delay: 90, seed })
+  var simulation = Simulation.new(scenario, bad_network(seed, max_delay: 90))
   simulation.warm_up()
 
   var stories = List.filled(scenario.city.junctions.size, List<Verdict>())
@@ -408,56 +412,6 @@ test "a late table never brings a canceled opening back to a distant junction" (
   for story in stories { expect story is [:clear] | [:clear, :wait, :clear] }
 }
 
-// Here tables come by several ways. The cancellation follows as soon as every junction has heard of
-// the opening, while old copies are still in flight. Before then, a neighbor that hasn't heard yet
-// can bring an arrival forward and later take that back, with no cancellation at all.
-test "in any city, no table's arrival slips back while a cancellation spreads" (seed: u32) {
-  var rng = random.new(seed)
-  scenario = Scenario {
-    city: random_city(edit rng),
-    events: [order_at(0, :announce(3000, 3010)), order_at(10, :extend(3030))],
-  }
-
-  faults = Faults { loss: 20, duplicates: 50, max_delay: 40, seed }
-  var simulation = Simulation.new(scenario, faults)
-  simulation.warm_up()
-  usual = simulation.table_arrivals()
-  simulation.run_through(10)
-  while not simulation.is_settled() { simulation.run_through(simulation.now() + 1) }
-
-  simulation.events.push(order_at(simulation.now() + 1, :cancel))
-  for _ in 0..later {
-    previous = simulation.table_arrivals()
-    simulation.run_through(simulation.now() + 1)
-    for at, arrival in simulation.table_arrivals() { expect arrival <= previous[at] }
-    if simulation.is_settled() { break }
-  }
-
-  expect simulation.table_arrivals() == usual
-}
-
-// Canceling the opening and announcing a shorter one would let a table fall below the new arrival.
-test "while a shortening spreads, each table's arrival only moves toward the new one" (seed: u32) {
-  var rng = random.new(seed)
-  scenario = Scenario { city: random_city(edit rng), events: [order_at(0, :announce(3000, 3030))] }
-  var simulation =
-    Simulation.new(scenario, Faults { loss: 20, duplicates: 50, max_delay: 40, seed })
-  simulation.warm_up()
-  simulation.run_through(0)
-  while not simulation.is_settled() { simulation.run_through(simulation.now() + 1) }
-
-  shortening = order_at(simulation.now() + 1, :shorten(rng.between(3001, 3029)))
-  simulation.events.push(shortening)
-  for _ in 0..later {
-    previous = simulation.table_arrivals()
-    simulation.run_through(simulation.now() + 1)
-    for at, arrival in simulation.table_arrivals() { expect arrival <= previous[at] }
-    if simulation.is_settled() { break }
-  }
-
-  expect_exact(simulation, Scenario { ..scenario, events: scenario.events + [shortening] }, 2985)
-}
-
 // What each table says of a few departures around 3000. With no route, the arrival is never.
 fn Simulation.table_arrivals(self) -> List<Int> {
   var all = List<Int>()
@@ -470,6 +424,44 @@ fn Simulation.table_arrivals(self) -> List<Int> {
   }
 
   all
+}
+
+// Gives the order as soon as all the scenario's news has settled, while old copies are still in
+// flight. No arrival may get later while the order spreads.
+fn Simulation.spread_good_news(edit self, order: Order) {
+  @run_through(@events.last()?.time else 0)
+  while not @is_settled() { @run_through(@now() + 1) }
+
+  @events.push(order_at(@now() + 1, order))
+  for _ in 0..later {
+    previous = @table_arrivals()
+    @run_through(@now() + 1)
+    for at, arrival in @table_arrivals() { expect arrival <= previous[at] }
+    if @is_settled() { break }
+  }
+}
+
+// Here tables come by several ways. Until every junction has heard of the opening, a neighbor that
+// hasn't can bring an arrival forward and later take that back, with no cancellation at all.
+test "in any city, no table's arrival slips back while a cancellation spreads" (seed: u32) {
+  var rng = random.new(seed)
+  events = [order_at(0, :announce(3000, 3010)), order_at(10, :extend(3030))]
+  scenario = Scenario { city: random_city(edit rng), events }
+  var simulation = Simulation.new(scenario, bad_network(seed, max_delay: 40))
+  simulation.warm_up()
+  usual = simulation.table_arrivals()
+  simulation.spread_good_news(:cancel)
+  expect simulation.table_arrivals() == usual
+}
+
+// Canceling the opening and announcing a shorter one would let a table fall below the new arrival.
+test "while a shortening spreads, each table's arrival only moves toward the new one" (seed: u32) {
+  var rng = random.new(seed)
+  scenario = Scenario { city: random_city(edit rng), events: [order_at(0, :announce(3000, 3030))] }
+  var simulation = Simulation.new(scenario, bad_network(seed, max_delay: 40))
+  simulation.warm_up()
+  simulation.spread_good_news(:shorten(rng.between(3001, 3029)))
+  expect_exact(simulation, Scenario { ..scenario, events: simulation.events }, 2985)
 }
 
 test "once news has settled, the copies still in flight change nothing" (seed: u32) {
@@ -500,8 +492,7 @@ test "news settles after hours in which no message gets through" {
     outage {node} 00:00 06:00
     00:00:10 announce Lock barge 06:01 06:02
     """)
-  var simulation =
-    Simulation.new(scenario, Faults { loss: 0, duplicates: 0, max_delay: 1, seed: 1 })
+  var simulation = Simulation.new(scenario, perfect_network)
   simulation.warm_up()
   simulation.run_through(6 * hour - 1)
   expect not simulation.is_settled()
@@ -521,8 +512,7 @@ test "a long closure with no way around settles in a few messages" {
     destination Island
     00:00:10 announce Lock repair 00:01 20:00
     """)
-  var simulation =
-    Simulation.new(scenario, Faults { loss: 0, duplicates: 0, max_delay: 1, seed: 1 })
+  var simulation = Simulation.new(scenario, perfect_network)
   simulation.warm_up()
   simulation.run_through(20)
   expect simulation.is_settled()
