@@ -93,26 +93,50 @@ test "a wrong reading is a failure only if news had settled" {
   }
 }
 
-// On a perfect network, the report is the one that the day has with no drivers, and then
-// `sections`.
-fn expect_added(input: Str, options: Str, sections: Str) {
-  command = "- --loss 0 --duplicates 0 --max-delay 1s {options}"
-  no_drivers = input.lines().filter(line => not line.starts_with("drivers")).join("\n")
+const no_faults = "--loss 0 --duplicates 0 --max-delay 1s"
+
+// The command prints just this report of the scenario `input`, and exits with 0.
+fn expect_report(input: Str, options: Str, report: Str) {
   with_tool(() => {
-    rest = run_command(command, input: no_drivers).stdout
-    expect run_command(command, input: input)
-      == CommandResult { exit_code: 0, stdout: "{rest}\n{sections}\n" }
+    expect run_command("- {options}", input: input)
+      == CommandResult { exit_code: 0, stdout: "{report}\n" }
   })
 }
 
+// With no faults, the report is the one that the day has with no drivers, and then `sections`.
+fn expect_drivers_add(input: Str, options: Str, sections: Str) {
+  no_drivers = input.lines().filter(line => not line.starts_with("drivers")).join("\n")
+  var rest = ""
+  with_tool(() => {
+    rest = run_command("- {no_faults} {options}", input: no_drivers).stdout
+  })
+
+  expect_report(input, "{no_faults} {options}", "{rest}\n{sections}")
+}
+
+// From the market, it's a minute over the bridge or six by the mill.
+const mill_town = """
+  road Home Market 2m
+  bridge Lock Market Quay 40s 20s
+  road Market Mill 3m
+  road Mill Quay 3m
+  destination Quay
+  sign Market
+
+  """
+
+// The tug is announced at short notice, and from the market the only way around is back by Home.
+const sudden_tug = """
+  road Home Market 1m
+  bridge Lock Market Quay 40s 20s
+  road Home Quay 5m
+  destination Quay
+  08:00:30 announce Lock tug 08:01 08:21
+
+  """
+
 test "a sign that's cut off helps only those who pass once it has heard" with scenarios {
-  input = """
-    road Home Market 2m
-    bridge Lock Market Quay 40s 20s
-    road Market Mill 3m
-    road Mill Quay 3m
-    destination Quay
-    sign Market
+  lines = """
     outage Market 07:00 08:05
     07:30 announce Lock barge 08:00 08:12
     drivers Market Quay 07:30 08:29:59 1s
@@ -123,33 +147,20 @@ test "a sign that's cut off helps only those who pass once it has heard" with sc
     Market  Quay    3,600      79       0  131h13m20s    132h6m  107h32m30s           -
     all     -       3,600      79       0  131h13m20s    132h6m  107h32m30s           -
     """
-  expect_added(input, "", sections)
+  expect_drivers_add(mill_town + lines, "", sections)
 }
 
 test "a bad drivers line is refused with its number" with scenarios {
-  city = """
-    road Home Market 2m
-    bridge Lock Market Quay 40s 20s
-    road Market Mill 3m
-    road Mill Quay 3m
-    destination Quay
-    """
   with_tool(() => {
-    expect run_command("-", input: "{city}\ndrivers Home Mill 08:00 09:00 1m\n")
-      == refusal("line 6: Mill isn't a destination")
-    cut_off = "drivers Yard Quay 08:00 09:00 1m\n{city}\nroad Mill Yard 1m oneway\n"
+    expect run_command("-", input: mill_town + "drivers Home Mill 08:00 09:00 1m\n")
+      == refusal("line 7: Mill isn't a destination")
+    cut_off = "drivers Yard Quay 08:00 09:00 1m\n{mill_town}road Mill Yard 1m oneway\n"
     expect run_command("-", input: cut_off) == refusal("line 1: no route leads from Yard to Quay")
   })
 }
 
 test "a driver takes the route that a sign shows in the second that they pass it" with scenarios {
-  input = """
-    road Home Market 2m
-    bridge Lock Market Quay 40s 20s
-    road Market Mill 3m
-    road Mill Quay 3m
-    destination Quay
-    sign Market
+  lines = """
     07:30 announce Lock barge 08:00 08:12
     drivers Home Quay 07:57:19 07:57:20 1s
     drivers Market Quay 08:06:20 08:12 2m30s
@@ -169,17 +180,11 @@ test "a driver takes the route that a sign shows in the second that they pass it
     Market  Quay  08:08:50       3m30s     3m30s      3m30s  [Lock 2m30s] Quay
     Market  Quay  08:11:20          1m        1m         1m  [Lock] Quay
     """
-  expect_added(input, "--trips", sections)
+  expect_drivers_add(mill_town + lines, "--trips", sections)
 }
 
 test "a last-second extension holds a driver, and a cancellation frees them" with scenarios {
-  input = """
-    road Home Market 2m
-    bridge Lock Market Quay 40s 20s
-    road Market Mill 3m
-    road Mill Quay 3m
-    destination Quay
-    sign Market
+  lines = """
     07:30 announce Lock barge 08:00 08:04
     08:04 extend Lock barge 08:20
     08:07 cancel Lock barge
@@ -197,40 +202,12 @@ test "a last-second extension holds a driver, and a cancellation frees them" wit
     Market  Quay  08:03:00       4m20s     4m20s      4m20s  [Lock 3m20s] Quay
     Market  Quay  08:05:00          6m     2m20s      2m20s  Mill Quay
     """
-  expect_added(input, "--trips", sections)
-}
-
-test "a later sign can turn a driver back" with scenarios {
-  input = """
-    road Home Market 1m
-    bridge Lock Market Quay 40s 20s
-    road Home Quay 5m
-    destination Quay
-    08:00:30 announce Lock tug 08:01 08:21
-    drivers Home Quay 08:00 08:01 1m
-    """
-  sections = """
-    Drivers
-    from  to    drivers  helped  harmed  with signs  no signs  hindsight  worst harm
-    Home  Quay        2       2       0         12m    41m40s        10m           -
-    all   -           2       2       0         12m    41m40s        10m           -
-
-    Trips
-    from  to    leaves    with signs  no signs  hindsight  route
-    Home  Quay  08:00:00          7m    21m20s         5m  Market Home Quay
-    Home  Quay  08:01:00          5m    20m20s         5m  Quay
-    """
-  expect_added(input, "--trips", sections)
+  expect_drivers_add(mill_town + lines, "--trips", sections)
 }
 
 test "a driver keeps to a route where there's no sign" with scenarios {
-  input = """
-    road Home Market 1m
-    bridge Lock Market Quay 40s 20s
-    road Home Quay 5m
-    destination Quay
+  lines = """
     sign Home
-    08:00:30 announce Lock tug 08:01 08:21
     drivers Home Quay 08:00:31 08:00:32 1s
     """
   sections = """
@@ -244,17 +221,11 @@ test "a driver keeps to a route where there's no sign" with scenarios {
     Home  Quay  08:00:31      20m49s    20m49s         5m  Market [Lock 18m49s] Quay
     Home  Quay  08:00:32          5m    20m48s         5m  Quay
     """
-  expect_added(input, "--trips", sections)
+  expect_drivers_add(sudden_tug + lines, "--trips", sections)
 }
 
 test "after --until the signs are dark, and the bridges carry on" with scenarios {
-  input = """
-    road Home Market 2m
-    bridge Lock Market Quay 40s 20s
-    road Market Mill 3m
-    road Mill Quay 3m
-    destination Quay
-    sign Market
+  lines = """
     07:30 announce Lock barge 08:02 08:20
     08:15 extend Lock barge 08:25
     drivers Home Quay 07:58 08:10 1m
@@ -274,7 +245,7 @@ test "after --until the signs are dark, and the bridges carry on" with scenarios
     Home  Quay  08:02:00      23m20s    23m20s         8m  Market [Lock 20m20s] Quay
     Home  Quay  08:03:00      22m20s    22m20s         8m  Market [Lock 19m20s] Quay
     """
-  expect_added(input, "--from 08:00 --until 08:04 --every 10m --trips", sections)
+  expect_drivers_add(mill_town + lines, "--from 08:00 --until 08:04 --every 10m --trips", sections)
 }
 
 test "if nobody takes part, the trips have just their headings" with scenarios {
@@ -287,7 +258,11 @@ test "if nobody takes part, the trips have just their headings" with scenarios {
     Trips
     from  to  leaves  with signs  no signs  hindsight  route
     """
-  expect_added("{lock}\ndrivers Market Quay 00:10 00:20 1s", "--until 00:10 --trips", sections)
+  expect_drivers_add(
+    "{lock}\ndrivers Market Quay 00:10 00:20 1s",
+    "--until 00:10 --trips",
+    sections,
+  )
 }
 
 test "with no drivers line, --trips adds nothing" with scenarios {
@@ -320,28 +295,10 @@ test "a driver whom two signs send back and forth arrives once they're dark" wit
     Market  Quay  00:01:00      29m10s    19m10s     19m10s  Mill Market Mill [Swing 25m50s] Quay
     Market  Quay  00:02:00      18m10s    18m10s     18m10s  Mill Market [Lock 15m50s] Quay
     """
-  expect_added(input, "--until 00:04 --trips", sections)
+  expect_drivers_add(input, "--until 00:04 --trips", sections)
 }
 
-const barge = """
-  road Home Market 2m
-  bridge Lock Market Quay 40s 20s
-  road Market Mill 3m
-  road Mill Quay 3m
-  destination Quay
-  sign Market
-  07:30 announce Lock barge 08:00 08:20
-
-  """
-
-// The whole report on a perfect network, when these lines follow those above.
-fn expect_report(lines: Str, options: Str, report: Str) {
-  command = "- --loss 0 --duplicates 0 --max-delay 1s {options}"
-  with_tool(() => {
-    expect run_command(command, input: barge + lines)
-      == CommandResult { exit_code: 0, stdout: "{report}\n" }
-  })
-}
+const barge = mill_town + "07:30 announce Lock barge 08:00 08:20\n"
 
 test "an opening that's shortened before it starts is short from the first" with scenarios {
   lines = "07:45 shorten Lock barge 08:04"
@@ -367,7 +324,7 @@ test "an opening that's shortened before it starts is short from the first" with
     missed a route                         0               0            -
     Messages: 24 sent, 0 duplicated, 0 lost
     """
-  expect_report(lines, "", report)
+  expect_report(barge + lines, no_faults, report)
 }
 
 test "signs, drivers and hindsight go by an end that's given while the opening lasts"
@@ -413,7 +370,7 @@ test "signs, drivers and hindsight go by an end that's given while the opening l
     Market  Quay  08:07:00       1m20s     1m20s      1m20s  [Lock 20s] Quay
     Market  Quay  08:08:00          1m        1m         1m  [Lock] Quay
     """
-  expect_report(lines, "--trips", report)
+  expect_report(barge + lines, "{no_faults} --trips", report)
 }
 
 test "an opening that's shortened to this second frees its drivers at once" with scenarios {
@@ -456,7 +413,7 @@ test "an opening that's shortened to this second frees its drivers at once" with
     Market  Quay  08:16:00       1m20s     1m20s      1m20s  [Lock 20s] Quay
     Market  Quay  08:17:00          1m        1m         1m  [Lock] Quay
     """
-  expect_report(lines, "--trips", report)
+  expect_report(barge + lines, "{no_faults} --trips", report)
 }
 
 test "shortening an opening twice and canceling it leave one that overlaps it alone"
@@ -510,7 +467,7 @@ test "shortening an opening twice and canceling it leave one that overlaps it al
     Market  Quay  08:09:00          1m        1m         1m  [Lock] Quay
     Market  Quay  08:12:00       2m20s     2m20s      2m20s  [Lock 1m20s] Quay
     """
-  expect_report(lines, "--trips", report)
+  expect_report(barge + lines, "{no_faults} --trips", report)
 }
 
 test "a bad shortening, or a change after the shortened end, is refused by line" with scenarios {
@@ -534,15 +491,6 @@ const side_street = """
   sign Near
 
   """
-
-const no_faults = "--loss 0 --duplicates 0 --max-delay 1s"
-
-fn expect_output(input: Str, options: Str, report: Str) {
-  with_tool(() => {
-    expect run_command("- {options}", input: input)
-      == CommandResult { exit_code: 0, stdout: "{report}\n" }
-  })
-}
 
 test "a neighbor's old table puts no wait on a route that has no bridge" with scenarios {
   lines = """
@@ -573,7 +521,7 @@ test "a neighbor's old table puts no wait on a route that has no bridge" with sc
     missed a route                         0               0            -
     Messages: 452 sent, 19 duplicated, 437 lost
     """
-  expect_output(side_street + lines, "--from 07:55 --until 08:35", report)
+  expect_report(side_street + lines, "--from 07:55 --until 08:35", report)
 }
 
 test "a canceled opening puts no wait on a route that has no bridge" with scenarios {
@@ -607,7 +555,7 @@ test "a canceled opening puts no wait on a route that has no bridge" with scenar
     missed a route                         0               0            -
     Messages: 486 sent, 0 duplicated, 456 lost
     """
-  expect_output(side_street + lines, "{no_faults} --from 07:55 --until 08:35", report)
+  expect_report(side_street + lines, "{no_faults} --from 07:55 --until 08:35", report)
 }
 
 test "signs and drivers go by land while that's quicker, and wait on a tie" with scenarios {
@@ -650,12 +598,12 @@ test "signs and drivers go by land while that's quicker, and wait on a tie" with
     Near  Quay  08:22:40       2m30s     2m30s      2m30s  [Lock 2m10s] Quay
     Near  Quay  08:22:41       2m29s     2m29s      2m29s  [Lock 2m9s] Quay
     """
-  expect_output(side_street + lines, "{no_faults} --from 07:55 --until 08:35 --trips", report)
+  expect_report(side_street + lines, "{no_faults} --from 07:55 --until 08:35 --trips", report)
 }
 
 test "of two land routes that tie, a sign takes the street that's first in the file"
     with scenarios {
-  lines = """
+  input = """
     bridge Lock Near Quay 10s 10s
     road Quay Near 1m oneway
     road Near Yard 1m
@@ -692,7 +640,7 @@ test "of two land routes that tie, a sign takes the street that's first in the f
     missed a route                         0               0            -
     Messages: 852 sent, 0 duplicated, 840 lost
     """
-  expect_output(lines, "{no_faults} --from 07:55 --until 08:35", report)
+  expect_report(input, "{no_faults} --from 07:55 --until 08:35", report)
 }
 
 test "a sign that hasn't heard of an opening keeps to its bridge" with scenarios {
@@ -730,11 +678,11 @@ test "a sign that hasn't heard of an opening keeps to its bridge" with scenarios
     missed a route                         0               0            -
     Messages: 428 sent, 0 duplicated, 420 lost
     """
-  expect_output(side_street + lines, "{no_faults} --from 07:55 --until 08:35", report)
+  expect_report(side_street + lines, "{no_faults} --from 07:55 --until 08:35", report)
 }
 
 test "a sign can still miss a way around that has a bridge of its own" with scenarios {
-  lines = """
+  input = """
     bridge Lock Near Quay 10s 10s
     road Near Side 30s
     bridge Swing Side Quay 1m 1m
@@ -765,7 +713,7 @@ test "a sign can still miss a way around that has a bridge of its own" with scen
     missed a route                         0               0            -
     Messages: 428 sent, 0 duplicated, 420 lost
     """
-  expect_output(lines, "{no_faults} --from 07:55 --until 08:35", report)
+  expect_report(input, "{no_faults} --from 07:55 --until 08:35", report)
 }
 
 test "outages that overlap and touch keep a sign cut off until the last has ended" with scenarios {
@@ -800,11 +748,11 @@ test "outages that overlap and touch keep a sign cut off until the last has ende
     missed a route                         0               0            -
     Messages: 161 sent, 6 duplicated, 147 lost
     """
-  expect_output(side_street + lines, "--from 07:55 --until 08:35", report)
+  expect_report(side_street + lines, "--from 07:55 --until 08:35", report)
 }
 
 test "openings can be announced hours ahead and in any order" with scenarios {
-  lines = """
+  input = """
     road Home Near 1m
     bridge Lock Near Quay 10s 10s
     road Near Side 30s
@@ -845,18 +793,11 @@ test "openings can be announced hours ahead and in any order" with scenarios {
     missed a route                         0               0            -
     Messages: 125 sent, 8 duplicated, 12 lost
     """
-  expect_output(lines, "", report)
+  expect_report(input, "", report)
 }
 
-test "a sign goes back by land before its neighbor has heard the news" with scenarios {
-  lines = """
-    road Home Market 1m
-    bridge Lock Market Quay 40s 20s
-    road Home Quay 5m
-    destination Quay
-    08:00:30 announce Lock tug 08:01 08:21
-    drivers Home Quay 08:00 08:01 1m
-    """
+test "a later sign can turn a driver back, even before its neighbor has heard the news"
+    with scenarios {
   report = """
     Announcements
     time      bridge  news                           settled after
@@ -887,7 +828,8 @@ test "a sign goes back by land before its neighbor has heard the news" with scen
     slower route                           0               3       15m50s
     missed a route                         0               0            -
     Messages: 16 sent, 0 duplicated, 0 lost
-
+    """
+  sections = """
     Drivers
     from  to    drivers  helped  harmed  with signs  no signs  hindsight  worst harm
     Home  Quay        2       2       0         12m    41m40s        10m           -
@@ -898,5 +840,6 @@ test "a sign goes back by land before its neighbor has heard the news" with scen
     Home  Quay  08:00:00          7m    21m20s         5m  Market Home Quay
     Home  Quay  08:01:00          5m    20m20s         5m  Quay
     """
-  expect_output(lines, "{no_faults} --trips", report)
+  expect_report(sudden_tug, "{no_faults} --trips", report)
+  expect_drivers_add(sudden_tug + "drivers Home Quay 08:00 08:01 1m", "--trips", sections)
 }
