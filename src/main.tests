@@ -1,6 +1,6 @@
 // These tests run the real main on a simulated machine. They cover its input, options and exit
 // codes, and those in command/ use the same helpers for what it refuses and what it reports.
-import server/scenarios { CommandResult, run_command, start_command }
+import server/scenarios { CommandResult, run_command, start_command, write_file }
 import ./referee { Grade }
 import ./survey { Tally }
 
@@ -43,6 +43,49 @@ test "a scenario can come from a file or from standard input" with scenarios {
       00:06:40  00:09:59  clear   takes 1m         [Lock] Quay  same
       """)
     expect run_command("- --until 00:10", input: lock) == result
+  })
+}
+
+test "a file can have CR LF, comments, and a destination that can't be reached" with scenarios {
+  city = """
+    # A quiet day
+    destination Quay
+    destination Home
+
+    road Home Market 1m
+    bridge Lock Market Quay 40s 20s oneway  # no way back
+    """
+  report = """
+    Sign at Home, for Quay
+    from      to        advice  trip      route               with full knowledge
+    00:00:00  00:59:59  clear   takes 2m  Market [Lock] Quay  same
+
+    Sign at Market, for Quay
+    from      to        advice  trip      route        with full knowledge
+    00:00:00  00:59:59  clear   takes 1m  [Lock] Quay  same
+
+    Sign at Market, for Home
+    from      to        advice  trip      route  with full knowledge
+    00:00:00  00:59:59  clear   takes 1m  Home   same
+
+    Sign at Quay, for Home
+    from      to        advice    trip  route  with full knowledge
+    00:00:00  00:59:59  no route  -     -      same
+
+    Totals
+    readings                    news settled  news spreading  worst error
+    best route, exact time            14,400               0            -
+    best route, time too early             0               0            -
+    best route, time too late              0               0            -
+    as fast, but more driving              0               0            -
+    slower route                           0               0            -
+    missed a route                         0               0            -
+    Messages: 0 sent, 0 duplicated, 0 lost
+    """
+  with_tool(() => {
+    write_file("city.txt", "{city}\n".replace("\n", "\r\n"))
+    expect run_command("city.txt --until 01:00")
+      == CommandResult { exit_code: 0, stdout: "{report}\n" }
   })
 }
 

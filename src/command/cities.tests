@@ -31,3 +31,11 @@ pub const side_street = """
   sign Near
 
   """
+
+// A minute over the bridge, or three around it.
+pub const one_bridge = """
+  bridge Lock Market Quay 40s 20s
+  road Market Quay 3m
+  destination Quay
+
+  """

@@ -16,6 +16,15 @@ test "a bad option is refused" with scenarios {
   })
 }
 
+test "a day that ends as it begins is refused by the names of both options" with scenarios {
+  with_tool(() => {
+    result =
+      run_command("- --from 09:00 --until 09:00", input: "road Home Quay 1m\ndestination Quay\n")
+    expect result.exit_code == 2 and result.stdout == ""
+    expect result.stderr.contains("--from has to be before --until")
+  })
+}
+
 test "a bad scenario is refused" with scenarios {
   with_tool(() => {
     write_file("latin1", [u8(0xe9)])
@@ -23,6 +32,20 @@ test "a bad scenario is refused" with scenarios {
     expect run_command("latin1") == refusal("the scenario isn't UTF-8")
     expect run_command("-", input: "") == refusal("there's no destination line")
     expect run_command("-", input: "\nsign A") == refusal("line 2: there's no junction named A")
+  })
+}
+
+test "a canceled opening's name is refused on the line that's later in the day" with scenarios {
+  input = """
+    bridge Lock Market Quay 40s 20s
+    destination Quay
+    09:00 announce Lock barge 10:00 10:10
+    07:00 announce Lock barge 08:00 08:10
+    07:30 cancel Lock barge
+    """
+  with_tool(() => {
+    expect run_command("-", input: input)
+      == refusal("line 3: this bridge already has an opening of that name")
   })
 }
 
