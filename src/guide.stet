@@ -73,6 +73,8 @@ fn mark_stale(edit stale: SpanSet, exit: Exit, changed: SpanSet) {
     if (old stale).covers(time) or changed.covers(exit.far_end(time)) { stale.covers(time) }
   }
 
+  // A stale guide stays stale, which is all that Guide.is_current knows of a destination's own
+  // guide until it has its first table.
   claim if (old stale).spans.size > 0 { stale.spans.size > 0 }
 
   for span in changed.spans {

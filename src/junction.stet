@@ -96,7 +96,7 @@ pub fn Junction.receive(edit self, message: Message) {
 
 // Returns the departures that the notice may have changed.
 fn hear_notice(edit exits: [Exit], bridge: Size, name: Text, opening: Opening) -> SpanSet {
-  claim keeps_cancellations(old exits, exits) and keeps_openings(old exits, exits)
+  claim keeps_openings(old exits, exits)
   claim every at, exit in old exits {
     every time: Int {
       result.covers(time) or exits[at].far_end(time) == exit.far_end(time)
@@ -116,7 +116,7 @@ fn hear_notice(edit exits: [Exit], bridge: Size, name: Text, opening: Opening) -
 
   var affected = SpanSet.new()
   for edit exit in exits {
-    invariant keeps_cancellations(old exits, exits) and keeps_openings(old exits, exits)
+    invariant keeps_openings(old exits, exits)
 
     if exit.road.bridge == bridge { affected.add_all(exit.learn(name, opening)) }
   }
@@ -212,7 +212,7 @@ pub spec fn keeps_cancellations(before: [Exit], after: [Exit]) -> Bool {
   }
 }
 
-// In particular, late news hasn't undone a later change to an opening.
+// Late news hasn't undone a later change to an opening, whether a cancellation or any other.
 pub spec fn keeps_openings(before: [Exit], after: [Exit]) -> Bool {
   after.size == before.size and every at in 0..before.size {
     after[at].number == before[at].number

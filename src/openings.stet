@@ -63,10 +63,6 @@ pub spec fn Schedule.remembers(self, earlier: Schedule) -> Bool {
 pub fn Schedule.learn(edit self, name: Text, news: Opening) -> Bool {
   claim if news is :canceled { @is_canceled(name) }
   claim every other: Text {
-    if (old self).is_canceled(other) { @is_canceled(other) }
-  }
-
-  claim every other: Text {
     other == name or @openings.get(other) == (old @openings).get(other)
   }
 

@@ -69,6 +69,7 @@ pub fn SpanSet.add_all(edit self, other: SpanSet) {
     @covers(time) == ((old self).covers(time) or other.covers(time))
   }
 
+  // Guide.is_stale asks only whether there's a span, and a notice mustn't make a stale guide fresh.
   claim if (old @spans).size > 0 { @spans.size > 0 }
 
   for span in other.spans { @add(span.start, span.end) }
