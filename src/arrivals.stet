@@ -13,6 +13,11 @@ pub data Row { first: Int, last: Int, driving: Int, earliest: Int, route: Frozen
 
 pub fn Row.arrival(self, departure: Int) -> Int { max(departure + @driving, @earliest) }
 
+// Whether this row, if it lasted long enough, would say just what `later` says of its departures.
+fn Row.runs_into(self, later: Row) -> Bool {
+  @driving == later.driving and @arrival(later.first) == later.earliest and @route == later.route
+}
+
 // A departure that comes before a row's `first`, and after the row above, waits for that row.
 pub type Table { pub readonly rows: List<Row> = [] }
   claim every row in @rows { is_sound(row) }
@@ -73,6 +78,15 @@ pub spec fn Table.agrees_with(self, other: Table, departure: Int) -> Bool {
     and @driving(departure) == other.driving(departure)
 }
 
+// For each of the row's departures, the table says what the row says.
+pub spec fn Table.agrees_with_row(self, row: Row) -> Bool {
+  every time in row.first..row.last + 1 {
+    @arrival(time) == max(time + row.driving, row.earliest)
+      and @route(time) == row.route.value
+      and @driving(time) == row.driving
+  }
+}
+
 pub spec fn Table.has_route_of(self, row: Row) -> Bool {
   any own in @rows {
     own.route.value == row.route.value and own.driving == row.driving
@@ -115,21 +129,12 @@ pub fn Table.add(edit self, take row: Row) {
       or (each.route.value == row.route.value and each.driving == row.driving)
   }
 
-  claim every time in row.first..row.last + 1 {
-    @arrival(time) == max(time + row.driving, row.earliest)
-      and @route(time) == row.route.value
-      and @driving(time) == row.driving
-  }
-
+  claim @agrees_with_row(row)
   claim if (old @rows).last() is some(above) {
-    every time in 0..above.last + 1 {
-      @arrival(time) == (old self).arrival(time)
-        and @route(time) == (old self).route(time)
-        and @driving(time) == (old self).driving(time)
-    }
+    every time in 0..above.last + 1 { @agrees_with(old self, time) }
   }
 
-  if edit @rows.last() is some(above) and continues(above, row) {
+  if edit @rows.last() is some(above) and above.last + 1 == row.first and above.runs_into(row) {
     above.last = row.last
   } else {
     @rows.push(row)
@@ -180,26 +185,9 @@ pub fn Table.add_from(edit self, other: Table, first: Int, last: Int) {
 
 // Whether the table already says all that the row does.
 pub fn Table.includes(self, row: Row) -> Bool {
-  claim if result {
-    every time in row.first..row.last + 1 {
-      @arrival(time) == max(time + row.driving, row.earliest)
-        and @route(time) == row.route.value
-        and @driving(time) == row.driving
-    }
-  }
+  claim if result { @agrees_with_row(row) }
 
-  @row_for(row.first) is some(own)
-    and own.last >= row.last
-    and own.driving == row.driving
-    and own.arrival(row.first) == row.earliest
-    and own.route == row.route
-}
-
-fn continues(above: Row, row: Row) -> Bool {
-  above.last + 1 == row.first
-    and above.driving == row.driving
-    and above.arrival(row.first) == row.earliest
-    and above.route == row.route
+  @row_for(row.first) is some(own) and own.last >= row.last and own.runs_into(row)
 }
 
 pub spec fn passes(route: [Hop], junction: Int) -> Bool { route.any(hop => hop.to == junction) }
