@@ -168,7 +168,8 @@ pub fn revise_table(
   revised
 }
 
-// The best way to leave at `departure`, for as long as it's sure to stay the best.
+// The best way to leave at `departure`, for as long as it's sure to stay the best. `kept` has no
+// say in the answer. It's there only to save memory, by lending a route that it already has.
 fn next_row(kept: Table, exits: [Exit], onward: [Table], departure: Int) -> Row? {
   proved require onward.size == exits.size and departure >= 0
   claim if result is some(row) { row.first == departure and is_sound(row) }
