@@ -8,7 +8,8 @@ const resend_after = 5
 pub type Node = junction(Size) | bridge(Size)
 
 // A notice or a table says all that there is to say on its subject, so it replaces earlier ones.
-pub type Body = notice(name: Text, Opening) | arrivals(destination: Size, Frozen<Table>) | receipt
+// `guide` is the position of the table's destination in City.destinations.
+pub type Body = notice(name: Text, Opening) | arrivals(guide: Size, Frozen<Table>) | receipt
 
 // Each sender numbers its messages in order. A receipt has the number of the one that it answers.
 pub data Message { from: Node, to: Node, serial: Int, body: Body }
@@ -21,7 +22,7 @@ pub type Subject = opening(Text) | guide(Size)
 pub spec fn Message.is_about(self, to: Node, subject: Subject) -> Bool {
   @to == to and match subject {
     :opening(name) => @body is :notice(other, _) and other == name
-    :guide(destination) => @body is :arrivals(other, _) and other == destination
+    :guide(guide) => @body is :arrivals(other, _) and other == guide
   }
 }
 
@@ -112,7 +113,7 @@ pub fn Outbox.post(edit self, to: Node, take body: Body, now: Int) {
 fn is_same_subject(a: Body, b: Body) -> Bool {
   match a {
     :notice(name, _) => b is :notice(other, _) and name == other
-    :arrivals(destination, _) => b is :arrivals(other, _) and destination == other
+    :arrivals(guide, _) => b is :arrivals(other, _) and guide == other
     :receipt => false
   }
 }

@@ -18,12 +18,12 @@ pub data Finding { grade: Grade, seconds: Int = 0, better: List<Hop> = [] }
 // From a junction to the destination that has the position `guide` in City.destinations.
 pub data Journey { from: Size, guide: Size }
 
-// A road that's taken after one of the ways that the search has followed.
-data Leg { after: Size, road: Size }
+// The last road of a way, and the position of the rest of that way among those already followed.
+data Backlink { after: Size, road: Size }
 
 // A way to reach a junction. `outlook` is the arrival and the total driving that it would lead to
 // if no bridge were in the way from there on.
-data Reached { outlook: (Int, Int), time: Int, driving: Int, junction: Size, last_leg: Leg? }
+data Reached { outlook: (Int, Int), time: Int, driving: Int, junction: Size, came_by: Backlink? }
 
 fn looks_better(a: Reached, b: Reached) -> Bool { a.outlook < b.outlook }
 
@@ -75,7 +75,7 @@ pub fn Referee.best_trip(self, bridges: [Bridge], journey: Journey, departure: I
     time: departure,
     driving: 0,
     junction: journey.from,
-    last_leg: none,
+    came_by: none,
   }
 
   queue.push(start, looks_better)
@@ -93,8 +93,8 @@ pub fn Referee.best_trip(self, bridges: [Bridge], journey: Journey, departure: I
       onward = @usual[journey.guide][road.to] else continue
       time = far_end(road, bridges, here.time)
       outlook = (time + onward, driving + onward)
-      last_leg = Leg { after: followed.size, road: number }
-      queue.push(Reached { outlook, time, driving, junction: road.to, last_leg }, looks_better)
+      came_by = Backlink { after: followed.size, road: number }
+      queue.push(Reached { outlook, time, driving, junction: road.to, came_by }, looks_better)
     }
 
     followed.push(here)
@@ -105,9 +105,9 @@ pub fn Referee.best_trip(self, bridges: [Bridge], journey: Journey, departure: I
 
 fn route_to(end: Reached, followed: [Reached]) -> List<Hop> {
   var route = List<Hop>(), here = end
-  while here.last_leg is some(leg) {
-    route.push(Hop { road: leg.road, to: here.junction })
-    here = followed[leg.after]
+  while here.came_by is some(link) {
+    route.push(Hop { road: link.road, to: here.junction })
+    here = followed[link.after]
   }
 
   route.reverse()
