@@ -15,6 +15,9 @@ pub data City {
   destinations: List<Size>,  // the junctions that every table leads to
 }
 
+// From a junction to the destination that has the position `guide` in City.destinations.
+pub data Journey { from: Size, guide: Size }
+
 // Whether every road joins two of its junctions, over one of its bridges or none.
 pub fn City.is_well_formed(self) -> Bool {
   @roads.all(road => {
@@ -34,4 +37,20 @@ pub fn City.starts_of(self, matches: fn(Road) -> Bool) -> List<Size> {
   }
 
   starts.keys()
+}
+
+// How long it takes from each junction with no waits, or none if there's no route.
+pub fn City.usual_times(self, destination: Size) -> List<Int?> {
+  var times = List<Int?>.filled(@junctions.size, none), has_changed = true
+  times[destination] = 0
+  while replace(edit has_changed, false) {
+    for road in @roads {
+      onward = times[road.to] else continue
+      if times[road.from] is some(known) and known <= road.seconds() + onward { continue }
+      times[road.from] = road.seconds() + onward
+      has_changed = true
+    }
+  }
+
+  times
 }

@@ -1,10 +1,10 @@
 // Sends a scenario's drivers through the city while it's simulated. They only read the simulation,
 // so it runs the same with them as without.
 import ./bridge { Bridge }
-import ./city { City }
+import ./city { City, Journey }
 import ./driver { Driver, Leg }
 import ./hindsight { real_bridges }
-import ./referee { Journey, Referee }
+import ./referee { Referee }
 import ./routes { is_simple_route }
 import ./scenario { Scenario }
 import ./simulation { Simulation }

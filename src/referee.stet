@@ -3,7 +3,7 @@
 import ./advice { Advice }
 import ./arrivals { Hop }
 import ./bridge { Bridge }
-import ./city { City, Road }
+import ./city { City, Journey, Road }
 
 pub data Trip { arrival: Int, driving: Int, route: List<Hop> }
 
@@ -14,9 +14,6 @@ pub type Grade = exact | too_hopeful | too_gloomy | longer | slower | unaware
 
 // `seconds` is how far off the advice is. `better` is the route that it should have given, if any.
 pub data Finding { grade: Grade, seconds: Int = 0, better: List<Hop> = [] }
-
-// From a junction to the destination that has the position `guide` in City.destinations.
-pub data Journey { from: Size, guide: Size }
 
 // The last road of a way, and the position of the rest of that way among those already followed.
 data Backlink { after: Size, road: Size }
@@ -39,24 +36,8 @@ pub fn Referee.new(city: City) -> Referee {
   Referee {
     city,
     exits,
-    usual: city.destinations.map(destination => usual_times(city, destination)),
+    usual: city.destinations.map(destination => city.usual_times(destination)),
   }
-}
-
-// How long it takes from each junction with no waits, or none if there's no route.
-pub fn usual_times(city: City, destination: Size) -> List<Int?> {
-  var times = List<Int?>.filled(city.junctions.size, none), has_changed = true
-  times[destination] = 0
-  while replace(edit has_changed, false) {
-    for road in city.roads {
-      onward = times[road.to] else continue
-      if times[road.from] is some(known) and known <= road.seconds() + onward { continue }
-      times[road.from] = road.seconds() + onward
-      has_changed = true
-    }
-  }
-
-  times
 }
 
 fn far_end(road: Road, bridges: [Bridge], departure: Int) -> Int {

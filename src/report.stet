@@ -1,10 +1,10 @@
 // Prints a survey: the bridges' news, each sign's day, the totals, and how the drivers fared.
 import unicode
 import ./arrivals { Hop }
-import ./city { City }
+import ./city { City, Journey }
 import ./driver { Leg }
 import ./fleet { FlowLog, Outcome }
-import ./referee { Finding, Grade, Journey }
+import ./referee { Finding, Grade }
 import ./scenario { Event, Scenario }
 import ./survey { Period, SignLog, Survey }
 import ./times { format_length, format_time }

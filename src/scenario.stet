@@ -1,10 +1,9 @@
 // Reads a scenario file, which describes a city and its day. README.md has the format.
 import ./bridge { Order, decide }
-import ./city { City, Road }
+import ./city { City, Journey, Road }
 import ./messages { Node }
 import ./network { Outage }
 import ./openings { Schedule }
-import ./referee { Journey, usual_times }
 import ./times { Seconds, Time, parse_length, parse_time }
 
 pub data Event { time: Time, bridge: Size, opening: Text, order: Order }
@@ -167,7 +166,7 @@ fn Parser.read_journey(edit self, start: Str, end: Str) -> Journey {
     fail Problem { message: "drivers can't start at their destination" }
   }
 
-  if @usual.get_or_insert_by(to, () => usual_times(@scenario.city, to))[from] is none {
+  if @usual.get_or_insert_by(to, () => @scenario.city.usual_times(to))[from] is none {
     fail Problem { message: "no route leads from {start} to {end}" }
   }
 

@@ -1,10 +1,11 @@
 // Watches the signs through a simulated day, and records how their advice compares and how the
 // drivers fare.
 import ./advice { Advice }
+import ./city { Journey }
 import ./fleet { Fleet, FlowLog }
 import ./hindsight { real_bridges }
 import ./network { Faults, Traffic }
-import ./referee { Finding, Grade, Journey, Referee }
+import ./referee { Finding, Grade, Referee }
 import ./scenario { Scenario }
 import ./simulation { Simulation }
 import ./times { Time }
