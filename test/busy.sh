@@ -2,13 +2,13 @@
 # Runs days in which one bridge has 2,000 openings, each announced in a second of its own. A day
 # takes a second or two, and some would take minutes if each crossing went through all the openings.
 set -eu
+. "$(dirname "$0")/days.sh"
 
 # The openings begin 40 s apart, from 01:00, and last for $1 seconds. The nth announcement is for
 # opening n * $2, modulo 2,000. If $3 is "cancel", they're all called off, and if it's
 # "shorten", each loses all but its first 20 s.
 day() {
-  awk -v span="$1" -v stride="$2" -v fate="$3" '
-  function clock(t) { return sprintf("%d:%02d:%02d", t / 3600, t / 60 % 60, t % 60) }
+  awk -v span="$1" -v stride="$2" -v fate="$3" "$clock"'
   BEGIN {
     print "bridge Lock Market Quay 5s 5s\nroad Market Quay 20s\ndestination Quay"
     for (n = 0; n < 2000; n++) {

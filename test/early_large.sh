@@ -1,5 +1,6 @@
 #!/bin/sh
-# As early.sh, for the largest city that README.md gives a time for.
+# As early.sh, for the largest city that README.md gives a time for. It has a script of its own
+# because the two together take about a minute, and scripts run side by side.
 set -eu
 . "$(dirname "$0")/days.sh"
 
