@@ -30,7 +30,7 @@ None.
 - Junctions begin the day with correct tables for a city with no openings. The messages that it took
   to build those aren't counted.
 - A message takes at least a second, and is sent again every 5 s until it's acknowledged, however
-  slow the network is. With `--max-delay 24h`, a busy city of 400 junctions needs about 900 MB.
+  slow the network is.
 - A junction or a bridge whose link goes down never loses its memory.
 - There's no limit on how long news takes to settle. When a bridge with no way around it opens,
   junctions try each other's outdated routes in turn, and signs can show detours that lead to the

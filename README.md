@@ -24,21 +24,9 @@ down and it hadn't heard of an opening. The report also says how long it was fro
 until all news in the city had settled, and totals the right and wrong readings. `--help` lists the
 options. The same `--seed` gives the same day.
 
-Signs are read every second, which takes about 10 s for 20 signs in a city of 400 junctions. For
-more than that, pass `--every 1m`. A day of 4,000 junctions and 1,000 openings then takes about 30 s.
-A line then holds only for the seconds that were read, and misses whatever came and went between two.
-
-Outages cost almost nothing beyond the messages that have to be sent again. Announcing openings hours
-ahead does cost something, since each table then has rows for the rest of the day. These were measured
-with three destinations and `--every 1m`:
-
-| Junctions | Openings | Announced | Time | Memory |
-|-|-|-|-|-|
-| 400 | 900 | 30 minutes ahead | 1.5 s | 13 MB |
-| 400 | 900 | in the night | 6 s | 56 MB |
-| 3,969 | 960 | 30 minutes ahead | 6 s | 54 MB |
-| 3,969 | 960 | in the night | 19 s | 380 MB |
-| 3,969 | 1,920 | in the night | 57 s | 634 MB |
+Signs are read every second, unless you pass a longer step such as `--every 1m`. That's much quicker,
+but a line then holds only for the seconds that were read, and misses whatever came and went between
+two of them.
 
 The exit code is 2 for a bad option or scenario, 3 if the report or the help couldn't be written, 141
 if its reader went away, and 1 if a sign was wrong after news had settled, which would be a bug.
@@ -82,8 +70,38 @@ A driver is helped or harmed if the signs get them there sooner or later than no
 "worst harm" is the most that they cost any one driver. `--trips` adds a row for each driver, with
 the route that they drove and any wait beside its bridge, as in `Market [Lock 2m30s] Quay`.
 
-In a city of 400 junctions, 50,000 drivers add from under a second to about 5 s. `--every` makes no
-difference to them, so pass it for a study with many signs.
+Drivers change nothing in the rest of the report, and `--every` makes no difference to them.
+
+## What a run costs
+
+These days were all measured on one machine, so go by how they compare. Each city is a square grid
+from test/days.sh. Unless its row says otherwise, a day has one sign, three destinations and the
+default network, and its openings last 5 minutes and are announced 30 minutes ahead.
+
+| Junctions | Openings | What else is different | `--every` | Time | Memory |
+|-|-|-|-|-|-|
+| 400 | 300 | Nothing | 1m | 0.6 s | 5 MB |
+| 400 | 300 | 50,000 drivers | 1m | 0.7 s | 12 MB |
+| 400 | 300 | 20 signs | 1s | 2 s | 7 MB |
+| 400 | 15 | 20 signs, and all 15 bridges open for 10 hours | 1s | 32 s | 14 MB |
+| 400 | 300 | A sign at every junction | 1s | 36 s | 67 MB |
+| 400 | 300 | A sign at every junction | 1m | 1.4 s | 59 MB |
+| 400 | 15 | Every junction is a destination | 1m | 39 s | 280 MB |
+| 400 | 300 | `--max-delay 24h` | 1m | 3 s | 770 MB |
+| 400 | 900 | Nothing | 1m | 1.7 s | 6 MB |
+| 400 | 900 | Openings are announced in the night | 1m | 7 s | 58 MB |
+| 3,969 | 960 | Nothing | 1m | 6 s | 57 MB |
+| 3,969 | 960 | 23,814 outages of 30 s | 1m | 6 s | 58 MB |
+| 3,969 | 960 | Openings are announced in the night | 1m | 18 s | 390 MB |
+| 3,969 | 1,920 | Openings are announced in the night | 1m | 56 s | 650 MB |
+
+Drivers and outages cost little. Four things cost a lot:
+- **Many signs, or long openings,** make for many searches of the map, since each reading that an
+  opening delays is checked by one. `--every 1m` saves most of that time.
+- **Many destinations** are costly whatever `--every` is, since every junction keeps and sends a table
+  for each one.
+- **Early notice** gives each table rows for the rest of the day.
+- **A very slow network** holds all the copies of each message that's sent again.
 
 ## How the nodes work
 
