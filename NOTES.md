@@ -50,14 +50,13 @@ None.
 
 ### The report
 - A destination has no sign for itself.
-- "Full knowledge" is everything that the bridges have announced so far, whether or not the network
-  has delivered it. It isn't hindsight, which also knows what they'll announce later.
 - The report ranks routes by arrival and then by driving, so it shows a detour that gains nothing.
   It calls a route the same as the best if it ties in both. It gives the error in a sign's time only
   for such a route.
 
 ### Drivers
-- A driver's usual route is the one that a sign at their start would show in a city with no openings.
+- A driver's usual route is the one that a sign at their start would show in a city with no
+  openings.
 - A driver takes a sign's route even if that means turning back, and keeps their own if the sign has
   none. Between signs that disagree, they go back and forth until those agree or go dark.
 - Drivers wait for what a bridge really does, whoever has heard of it, and even after `--until`. An

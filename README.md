@@ -1,35 +1,56 @@
 # Detours around open bridges
 
-Simulates a canal city whose road signs say whether waiting for a drawbridge beats driving around.
-Bridges announce, extend, shorten and cancel openings over a network that loses, repeats and
-reorders messages. Junctions trade tables of arrival time against departure time with their
-neighbors. The command prints each sign's advice through the day, beside the best route under full
-knowledge. It can also send drivers through the city, and say what the signs save them.
+This program is for the engineers of a canal city, who want road signs to say whether waiting for a
+drawbridge beats driving around. You describe a city and its day in a text file, and the program
+simulates that day and tells you what each sign said and how good its advice was. It can also send
+drivers through the city, and say what the signs save them.
+
+In the simulation, bridges announce, extend, shorten and cancel their openings to boats, over a
+network that loses, repeats and reorders messages. Each junction keeps a *table* of arrival time
+against departure time for each destination, and builds it from its neighbors' tables. A *sign* is
+what a driver sees at a junction. News has *settled* when every message in the whole city has been
+acknowledged and worked in.
+
+## Running it
+
+Build the program, and run it on the example city:
 
     stet build
     tmp/main examples/canal.txt
-    tmp/main examples/canal.txt --loss 60 --max-delay 30s --from 07:50 --until 08:20
 
-Part of what the first run prints:
+The report begins with each announcement, and how long it was from then until news had settled. Next
+comes each sign's day, and last the totals of right and wrong readings. This command picks out one
+sign, late in the afternoon:
+
+    tmp/main examples/canal.txt --from 17:15 --until 17:35 | grep -A 6 'Market, for Hospital'
+
+It prints:
 
     Sign at Market, for Hospital
-    from      to        advice  trip             route                                with full knowledge
-    00:00:00  07:59:19  clear   takes 2m30s      [Lock] Quay Hospital                 same
-    07:59:20  08:10:34  detour  takes 7m15s      Mill [Swing] Park Quay Hospital      same
-    08:10:35  08:15:19  wait    arrive 08:17:50  [Lock] Quay Hospital                 same
-    17:19:20  17:24:00  clear   takes 2m30s      [Lock] Quay Hospital                 up to 5m15s faster by Mill [Swing] Park Quay Hospital
+    from      to        advice  trip             route                            with full knowledge
+    17:15:00  17:19:19  clear   takes 2m30s      [Lock] Quay Hospital             same
+    17:19:20  17:24:00  clear   takes 2m30s      [Lock] Quay Hospital             up to 5m15s faster by Mill [Swing] Park Quay Hospital
+    17:24:01  17:24:34  detour  takes 7m15s      Mill [Swing] Park Quay Hospital  same
+    17:24:35  17:29:19  wait    arrive 17:31:50  [Lock] Quay Hospital             same
+    17:29:20  17:34:59  clear   takes 2m30s      [Lock] Quay Hospital             same
 
-Each line is for drivers who pass the sign between those times. In the last one, Market's link was
-down and it hadn't heard of an opening. The report also says how long it was from each announcement
-until all news in the city had settled, and totals the right and wrong readings. `--help` lists the
-options. The same `--seed` gives the same day.
+Each line is for drivers who pass the sign between those times, and a route has its bridges in
+brackets. The last column compares the advice with the best route under *full knowledge*, which is
+all that the bridges have announced so far, whether or not the network has delivered it. Here the
+bridge Lock opens at 17:20, but Market's link is down until 17:24, so the sign is wrong until it
+hears. It then sends drivers around, until waiting is at least as quick.
 
-Signs are read every second, unless you pass a longer step such as `--every 1m`. That's much quicker,
-but a line then holds only for the seconds that were read, and misses whatever came and went between
-two of them.
+The network's faults are random, and the same `--seed` gives the same day. `--help` lists the
+options. This command tries the morning on a much worse network:
 
-The exit code is 2 for a bad option or scenario, 3 if the report or the help couldn't be written, 141
-if its reader went away, and 1 if a sign was wrong after news had settled, which would be a bug.
+    tmp/main examples/canal.txt --loss 60 --max-delay 30s --from 07:50 --until 08:20
+
+Signs are read every second, unless you pass a longer step such as `--every 1m`. That's much
+quicker, but a line then holds only for the seconds that were read, and misses whatever came and
+went between two of them.
+
+The exit code is 2 for a bad option or scenario, 3 if the report or the help couldn't be written,
+141 if its reader went away, and 1 if a sign was wrong after news had settled, which would be a bug.
 
 ## Scenarios
 
@@ -51,7 +72,12 @@ A scenario has these lines in any order, and `#` starts a comment. Names are sin
 
 ## Drivers
 
-With `drivers Station Hospital 07:00 18:00 1m` added to the example, its report ends with:
+A `drivers` line sends drivers through the city. This command adds one to the example, passes the
+result on standard input, and shows the end of the report:
+
+    (cat examples/canal.txt; echo 'drivers Station Hospital 07:00 18:00 1m') | tmp/main - | tail -n 4
+
+It prints:
 
     Drivers
     from     to        drivers  helped  harmed  with signs   no signs  hindsight  worst harm
@@ -98,8 +124,8 @@ default network, and its openings last 5 minutes and are announced 30 minutes ah
 Drivers and outages cost little. Four things cost a lot:
 - **Many signs, or long openings,** make for many searches of the map, since each reading that an
   opening delays is checked by one. `--every 1m` saves most of that time.
-- **Many destinations** are costly whatever `--every` is, since every junction keeps and sends a table
-  for each one.
+- **Many destinations** are costly whatever `--every` is, since every junction keeps and sends a
+  table for each one.
 - **Early notice** gives each table rows for the rest of the day.
 - **A very slow network** holds all the copies of each message that's sent again.
 
@@ -108,93 +134,122 @@ Drivers and outages cost little. Four things cost a lot:
 - A **bridge** (src/bridge.stet) tells the junctions at its ends about each change to an opening,
   and numbers those revisions.
 - A **junction** (src/junction.stet) keeps, of all that it hears about an opening, the latest
-  revision or the cancellation. For each destination it builds a table (src/routing.stet) that takes
-  the best road for each second of departure, given the openings on it and the table at its far end.
-  It leaves out routes that come back to itself, and sends its table on only if that has changed.
-- A **sign** (src/advice.stet) shows what its junction's table says, with one exception. Each junction
-  begins the day knowing its quickest route with no bridge to each destination (src/land.stet), where
-  a tie goes to the street that's first in the file. If the table has a later arrival than that route
-  gives, or no route, the sign shows that route and its driving time. Until news has settled, a sign
-  can still miss a way around that has a bridge of its own, or show too long a wait on it.
+  revision or the cancellation. For each destination it keeps a table (src/guide.stet) that takes
+  the best road for each second of departure, given the openings on it and the table at its far end
+  (src/routing.stet). It leaves out routes that come back to itself, and sends its table on only if
+  that has changed.
+- A **sign** (src/advice.stet) shows what its junction's table says, with one exception. Each
+  junction begins the day knowing its quickest route with no bridge to each destination
+  (src/land.stet), where a tie goes to the street that's first in the file. If the table has a later
+  arrival than that route gives, or no route, the sign shows that route and its driving time. Until
+  news has settled, a sign can still miss a way around that has a bridge of its own, or show too
+  long a wait on it.
 - Bridges and junctions send each message again until it's acknowledged (src/messages.stet).
 
 ## What's proved, and what's only tested
 
-Proved, for every city and whatever the network loses, repeats or delays.
+What's proved holds for every city, whatever the network loses, repeats or delays. What's only
+tested is mostly tried on random cities and faults, against a slow model that tries every route. To
+check it all, run `stet prove --thorough` and then `stet test --thorough --scripts`.
 
-At all times:
-- No table says that leaving later gets you there earlier.
-- A sign's route leads to the destination by real roads, and passes no junction twice.
-- If there's a route with no bridge, a sign shows an arrival that's no later than that route's.
-- A sign never shows a wait on a route that has no bridge, but just the time that its roads take.
-- A junction at a bridge's end never forgets a cancellation that it has heard of. It keeps an
-  extension or a shortening until it hears of a change that the bridge made after that.
-- A junction ignores a neighbor's table if it already has a newer one from that neighbor.
-- A bridge accepts a shortening just when the opening is planned, and the new end is after its
-  start, before its current end and not in the past. The opening keeps its start, and stops no
-  traffic from its new end on. No other opening changes.
-- A bridge or a junction keeps its latest message on each subject until it's acknowledged.
-- A driver's trip with signs leads to the destination by real roads, and its length is just its
-  driving and its waits. It never crosses a bridge that's open to boats, or waits at one that isn't.
+The proofs start from the map and the bridges' plans, and end at a sign's advice or a driver's trip.
+They don't show that a run ends or never panics, and they leave out trips of billions of years. Most
+of the statements are in src/promises.stet, and are about the very calls by which the report reads a
+sign and asks whether news has settled.
 
-Once news has settled, which is when every message in the whole city has been acknowledged and
-worked in:
+### Is a sign right once news has settled?
+
+These are proved:
 - No route beats a sign's, and its own route arrives in the very second that it says, including
   waits. If there's any route, the sign has one.
 - A tie goes to less driving, and then to the street that's first in the file.
-- "Detour" means that there's a shorter route. "Clear" and "wait" mean that there's none, and that
-  you won't or will be held up at a bridge.
+- "Detour" means that there's a shorter route, and it may have a wait of its own. "Clear" and "wait"
+  mean that there's none, and that you won't or will be held up at a bridge.
 - For a given time of departure, news changes your route only if it delays the route that you had,
   or lifts a delay from the new one. That compares any two settled moments, whatever was announced,
   extended, shortened or canceled between them.
 - If you're on time for the arrival that one sign gave, a later sign gives the same arrival and a
   route that makes it, provided that news is still settled and no bridge has changed its plans.
 
-What the proofs leave out:
-- A sign goes by what the bridges have announced so far, so later news can still delay you.
-- While any news is spreading, or waiting for a link that's down, any sign's advice may be wrong. It
-  may even allow for an opening that has been canceled. It's the arrival on the sign that's no later
-  than with no bridge: one that hasn't heard of an opening can still send you to wait there.
-- The proofs start from the map and the bridges' plans, and end at a sign's advice or a driver's
-  trip. Reading the scenario, working out from it when each bridge is really open, and printing the
-  report are only tested.
-- No proof shows that news ever settles, or that a run ends or never panics. Trips of billions of
-  years are left out.
+A sign goes by what the bridges have announced so far, so later news can still delay you.
 
-Most of the statements are in src/promises.stet, and are about the very calls by which the report
-reads a sign and asks whether news has settled. The one on shortening is in src/bridge.stet, and the
-one on trips is in src/trips.stet and is claimed of `survey.run`.
+### What can I rely on while news is spreading?
 
-Checked on every run:
-- The roads join junctions and bridges that exist, which the proofs need.
-- Each reading's route and arrival are compared with a direct search of the map for the earliest
-  arrival with the least driving.
-- No trip, with signs or without, beats hindsight. The program would stop with a panic if one did.
+While any news is spreading, or waiting for a link that's down, any sign's advice may be wrong. It
+may even allow for an opening that has been canceled. But these are proved to hold at all times:
+- No table says that leaving later gets you there earlier.
+- A sign's route leads to the destination by real roads, and passes no junction twice.
+- If there's a route with no bridge, a sign shows an arrival that's no later than that route's. A
+  sign that hasn't heard of an opening can still send you to wait there.
+- A sign never shows a wait on a route that has no bridge, but just the time that its roads take.
 
-Only tested, most of it on random cities and faults against a slow model that tries every route:
-- Messages are sent again in time, and news does settle, even after a node is cut off for hours.
-- While news is still spreading, it changes no advice for a driver whom it doesn't delay, and
-  "detour" still means that there's a shorter route.
-- On a day with just one opening:
-  - Once a junction has the bridge's notice of a cancellation, no neighbor's late table brings the
-    opening back to its sign.
-  - Junctions that aren't at the bridge learn of a cancellation only from tables. Once they've all
-    heard of the opening, no arrival slips back while its cancellation spreads.
-  - Once news of the opening has settled, its shortening only moves each sign's arrival toward the
-    new one. The opening never seems to vanish, as it can if it's canceled and announced again.
-- No driver waits for the part of an opening that was taken off, unless an extension puts it back.
-- While news is spreading, a sign leaves its table only for a route with no bridge that's strictly
-  sooner, and of two such routes that tie, it takes the street that's first in the file.
-- A junction replaces its table only if the new one says something different.
+These are only tested:
+- A sign leaves its table only for a route with no bridge that's strictly sooner. Of two such routes
+  that tie, it takes the street that's first in the file.
+- On a sign, "detour" still means that there's a shorter route.
+- News changes no table's advice for a driver whom it doesn't delay.
+
+### Does news get through?
+
+It's proved that a bridge or a junction keeps its latest message on each subject until it's
+acknowledged, and that a junction ignores a neighbor's table if it already has a newer one.
+
+It's only tested that messages are sent again in time, and that news does settle, even after a node
+is cut off for hours. It's also only tested that a junction replaces its table only if the new one
+says something different.
+
+### Does a cancellation or a shortening hold?
+
+These are proved, in src/junction.stet and src/bridge.stet:
+- A junction at a bridge's end never forgets a cancellation that it has heard of. It keeps an
+  extension or a shortening until it hears of a change that the bridge made after that.
+- A bridge accepts a shortening just when the opening is planned, and the new end is after its
+  start, before its current end and not in the past. The opening keeps its start, and stops no
+  traffic from its new end on. No other opening changes.
+
+These are only tested, on the tables behind the signs, and on days with just one opening:
+- Once a junction has the bridge's notice of a cancellation, no neighbor's late table brings the
+  opening back into its own table.
+- Junctions that aren't at the bridge learn of a cancellation only from tables. Once they've all
+  heard of the opening, no arrival slips back while its cancellation spreads.
+- Once news of the opening has settled, its shortening only moves each arrival toward the new one.
+  The opening never seems to vanish, as it can if it's canceled and announced again.
+
+### Are the drivers' trips right?
+
+It's proved that a trip with signs leads to the destination by real roads, and that its length is
+just its driving and its waits. It never crosses a bridge that's open to boats, or waits at one that
+isn't. That statement is in src/trips.stet, and is claimed of `survey.run`.
+
+Every run checks that no trip, with signs or without, beats hindsight, and would stop with a panic
+if one did.
+
+These are only tested:
+- The times at which each bridge is really open are worked out rightly from the scenario. No driver
+  waits for the part of an opening that was taken off, unless an extension puts it back.
+- Just the right drivers take part, start on the usual route and read each sign in the right second.
+  Their lengths with no signs and with hindsight are right, and they change nothing else.
+- A driver who reads a settled sign does arrive when it said, if there's no more news until then.
+
+### Is the report true to my scenario?
+
+Nothing here is proved. Every run checks that the roads join junctions and bridges that exist, which
+the proofs need. It also compares each reading's route and arrival with a direct search of the map
+for the earliest arrival with the least driving.
+
+These are only tested:
+- A scenario is read as it's written, the right announcements, extensions and cancellations are
+  refused, and each order reaches its bridge at its time.
+- The network has the outages and the rates of faults that you ask for.
+- The direct search and its grades are right, readings are grouped into the right periods, and the
+  report prints them rightly.
+- The exit code says so if output is lost.
+
+### Does it stay quick?
+
+Speed is only tested, by the scripts in test/, and memory is only measured by hand.
 - A large day takes about as long with tens of thousands of outages as with none, and a few times as
   long if its openings are announced hours ahead, in whatever order.
 - A day with 2,000 openings of one bridge is quick, whether they're apart, touch or overlap, and
   even if they're all shortened.
-- Just the right drivers take part, start on the usual route and read each sign in the right second.
-  Their lengths with no signs and with hindsight are right, and they change nothing else.
-- A driver who reads a settled sign does arrive when it said, if there's no more news until then.
 - A study of 50,000 drivers in 400 junctions is quick.
-- The reading of scenarios, which announcements, extensions and cancellations are refused, and that
-  each order reaches its bridge at its time.
-- The network's outages and rates of faults, the direct search and its grades, the grouping of
-  readings into periods, the printed report, and the exit code when output is lost.
